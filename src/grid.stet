@@ -1,0 +1,39 @@
+// Places on a page, and a value for each of them.
+
+// A cell is two columns wide, so a page and its margin fit a terminal of 80 by 24.
+pub const width = 27
+pub const height = 17
+pub const cell_count = width * height
+
+pub table Direction | dx: Int | dy: Int {
+  north             | 0       | -1
+  east              | 1       | 0
+  south             | 0       | 1
+  west              | -1      | 0
+}
+
+pub type Column = Int where 0 <= it < width
+pub type Row = Int where 0 <= it < height
+pub data Spot { x: Column, y: Row }
+
+// Returns none for a place that's off the page.
+pub fn spot_at(x: Int, y: Int) -> Spot? { Spot { x: try Column.of(x), y: try Row.of(y) } }
+
+pub fn Spot.next(self, direction: Direction) -> Spot? {
+  spot_at(@x + direction.dx, @y + direction.dy)
+}
+
+pub const all_spots: List<Spot> =
+  List.filled_by(cell_count, i => Spot { x: i % width, y: i / width })
+
+pub data Grid<T> { rows: [[T; width]; height] }
+
+pub fn Grid.filled<T: Plain>(value: T) -> Grid<T> { Grid { rows: [[value; width]; height] } }
+
+pub fn Grid.at<T: Plain>(self, spot: Spot) -> T { @rows[spot.y][spot.x] }
+
+pub fn Grid.set<T: Plain>(edit self, spot: Spot, value: T) { @rows[spot.y][spot.x] = value }
+
+expect Spot { x: 0, y: 0 }.next(:east) == Spot { x: 1, y: 0 }
+expect Spot { x: 0, y: 0 }.next(:north) is none
+expect Spot { x: width - 1, y: 3 }.next(:east) is none

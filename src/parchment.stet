@@ -1,0 +1,31 @@
+// The four maps that have been drawn on a page, one over another. They never change during play.
+import ./grid { Grid, Spot }
+
+// Newest first, so an age's position is the number of layers that cover it on an unworn page.
+pub table Age | title: Str {
+  surveyors   | "Surveyors"
+  kings       | "Kings"
+  monks       | "Monks"
+  giants      | "Giants"
+}
+
+pub const age_count = 4
+
+pub type Terrain = meadow | orchard | road | shrine | lake | forest | crag | wall
+
+pub table Terrain.bears_pilgrim(self) -> Bool {
+  :meadow or :orchard or :road or :shrine => true
+  :lake or :forest or :crag or :wall      => false
+}
+
+pub type Parchment { maps: [Grid<Terrain>; age_count] }
+
+pub fn Parchment.filled(terrain: Terrain) -> Parchment {
+  Parchment { maps: [Grid.filled(terrain); age_count] }
+}
+
+pub fn Parchment.terrain(self, age: Age, spot: Spot) -> Terrain { @maps[Int(age)].at(spot) }
+
+pub fn Parchment.draw(edit self, age: Age, spot: Spot, terrain: Terrain) {
+  @maps[Int(age)].set(spot, terrain)
+}
