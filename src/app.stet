@@ -1,5 +1,5 @@
 // The state of a sitting, and what the player can do to it.
-import ./grid { Spot }
+import ./grid { Grid, Spot }
 import ./page { Move, Page }
 import ./parchment { Age, Parchment }
 
@@ -14,5 +14,5 @@ fn practice_page() -> Page {
   var parchment = Parchment.filled(:meadow)
   for y in 2..grid.height { parchment.draw(:surveyors, Spot { x: 3, y }, :lake) }
   for age in Age.all { parchment.draw(age, Spot { x: 5, y: 8 }, :shrine) }
-  Page.new(parchment, Spot { x: 1, y: 8 })
+  Page.new(parchment, Grid.filled<page.Depth>(0), Spot { x: 1, y: 8 }, 5)
 }

@@ -1,46 +1,115 @@
 // A page in play, and the rules for each move. This module knows nothing about the screen.
-import ./grid { Direction, Spot }
-import ./parchment { Parchment, Terrain }
+import ./grid { Direction, Grid, Spot }
+import ./parchment { Age, Parchment, Terrain }
 
-pub type Move = step(Direction)
-pub type Outcome = walking | arrived
-pub type Refusal = page_over | edge | blocked(Terrain)
+// How many layers have been scraped off a cell. With all of them gone, it's a hole.
+pub type Depth = u8 where it <= hole
+pub const hole = 4
+
+pub type Move = step(Direction) | turn(Direction) | scrape
+pub type Outcome = walking | arrived | torn
+pub type Refusal = page_over | edge | blocked(Terrain) | no_scrapes_left
 
 // What came of a move.
-pub type Report = walked | refused(Refusal)
+pub type Report = walked | turned | scraped | refused(Refusal)
 
 pub type Page {
   pub readonly parchment: Frozen<Parchment>,
+  pub readonly wear: Grid<Depth>,
+  pub readonly scrapes_left: Size,
   pub readonly pilgrim: Spot,
   pub readonly facing: Direction = :east,
   pub readonly outcome: Outcome = :walking,
 }
-  // She never stands in a lake, a forest, a crag or a wall.
-  claim @parchment.terrain(:surveyors, @pilgrim).bears_pilgrim()
+  // She never stands in a lake, a forest, a crag, a wall or a hole.
+  claim exposed(@parchment, @wear, @pilgrim) is some(ground)
+    and ground is not :lake | :forest | :crag | :wall
+  // A page with a hole in it is lost.
+  claim every spot: Spot {
+    if @wear.at(spot) == hole { @outcome == :torn }
+  }
+  // A page is only won at the shrine.
+  claim if @outcome == :arrived { exposed(@parchment, @wear, @pilgrim) == :shrine }
 
-pub fn Page.new(take parchment: Parchment, start: Spot) -> Page {
-  require parchment.terrain(:surveyors, start).bears_pilgrim()
+// `wear` has the patches that earlier hands have scraped.
+pub fn Page.new(
+  take parchment: Parchment,
+  wear: Grid<Depth>,
+  start: Spot,
+  allowance: Size,
+) -> Page {
+  require exposed(parchment, wear, start) is some(ground) and ground.bears_pilgrim()
+  require wear.rows.all(row => row.all(depth => depth < hole))
 
-  Page { parchment: Frozen.of(parchment), pilgrim: start }
+  Page { parchment: Frozen.of(parchment), wear, scrapes_left: allowance, pilgrim: start }
 }
 
-pub fn Page.ground(self, spot: Spot) -> Terrain { @parchment.terrain(:surveyors, spot) }
+fn exposed(parchment: Parchment, wear: Grid<Depth>, spot: Spot) -> Terrain? {
+  parchment.terrain(try age_at_depth(wear.at(spot)), spot)
+}
+
+fn age_at_depth(depth: Depth) -> Age? {
+  claim if result is some(age) { Int(age) == depth } else { depth == hole }
+
+  Age.all.get(depth)
+}
+
+// Returns the age of the map that's exposed there, or none at a hole.
+pub fn Page.age_at(self, spot: Spot) -> Age? { age_at_depth(@wear.at(spot)) }
+
+// Returns what's exposed there, or none at a hole.
+pub fn Page.ground(self, spot: Spot) -> Terrain? { exposed(@parchment, @wear, spot) }
+
+pub fn Page.ahead(self) -> Spot? { @pilgrim.next(@facing) }
 
 pub fn Page.play(edit self, move: Move) -> Report {
+  // A scrape takes one layer off the cell ahead and costs one. Nothing else wears or costs.
+  claim every spot: Spot {
+    is_scraped = result == :scraped and (old self).ahead() == spot
+    @wear.at(spot) == (old @wear).at(spot) + if is_scraped { 1 } else { 0 }
+  }
+
+  claim @scrapes_left == old @scrapes_left - if result == :scraped { 1 } else { 0 }
+  claim (result == :scraped) == (move == :scrape and (old self).can_scrape())
+  claim @parchment == old @parchment
+
   if @outcome is not :walking { return :refused(:page_over) }
   match move {
     :step(direction) => @step(direction)
+    :turn(direction) => {
+      @facing = direction
+      :turned
+    }
+    :scrape => @scrape()
   }
+}
+
+spec fn Page.can_scrape(self) -> Bool {
+  @outcome == :walking and @scrapes_left > 0 and @ahead() is not none
 }
 
 // She turns that way even if she can't go there.
 fn Page.step(edit self, direction: Direction) -> Report {
+  proved require @outcome is :walking
+
   @facing = direction
-  target = @pilgrim.next(direction) else return :refused(:edge)
-  ground = @ground(target)
+  target = @ahead() else return :refused(:edge)
+  ground = @ground(target) else panic("a page with a hole in it is over")
   if not ground.bears_pilgrim() { return :refused(:blocked(ground)) }
 
   @pilgrim = target
   if ground is :shrine { @outcome = :arrived }
   :walked
+}
+
+fn Page.scrape(edit self) -> Report {
+  proved require @outcome is :walking
+
+  target = @ahead() else return :refused(:edge)
+  if @scrapes_left == 0 { return :refused(:no_scrapes_left) }
+
+  @scrapes_left -= 1
+  @wear.set(target, @wear.at(target) + 1)
+  if @wear.at(target) == hole { @outcome = :torn }
+  :scraped
 }

@@ -21,3 +21,40 @@ test "the page ends at the shrine" {
   expect page.outcome == :arrived
   expect page.play(:step(:east)) == :refused(:page_over)
 }
+
+test "a lake may have been a prison, and before that an orchard" {
+  page = sketch([".~+", "^#+", "^o+"])
+  expect page.ground(at(1, 0)) == :lake
+  expect after(page, "x").ground(at(1, 0)) == :wall
+  expect after(page, "xx").ground(at(1, 0)) == :orchard
+  expect after(page, "xee").outcome == :walking
+  expect after(page, "xxee").outcome == :arrived
+}
+
+test "a scrape wears only the cell that she faces" {
+  page = after(sketch(["../.."]), "Sx")
+  expect grid.all_spots.filter(spot => page.wear.at(spot) > 0) == [at(0, 1)]
+  expect page.age_at(at(0, 1)) == :kings and page.scrapes_left == 8 and page.pilgrim == at(0, 0)
+}
+
+test "the last layer leaves a hole, which loses the page" {
+  var page = after(sketch(["../+"]), "xxx")
+  expect page.age_at(at(1, 0)) == :giants and page.outcome == :walking
+  page = after(page, "x")
+  expect page.ground(at(1, 0)) is none and page.outcome == :torn
+  expect page.play(each(Move.scrape, Move.step(:south), Move.step(:east))) == :refused(:page_over)
+}
+
+test "a cell that starts worn has fewer layers to lose" {
+  expect after(sketch([".."], worn: "03"), "x").outcome == :torn
+}
+
+test "she can still walk once the allowance is spent" {
+  var page = after(sketch([".~+", "^=+"], allowance: 1), "x")
+  expect page.play(:scrape) == :refused(:no_scrapes_left)
+  expect after(page, "ee").outcome == :arrived
+}
+
+test "scraping off the edge of the page costs nothing" {
+  expect after(sketch(["."]), "Nx").scrapes_left == 9
+}

@@ -1,6 +1,6 @@
 // Builds small pages for tests, from a few characters for each map.
-import ./grid { Spot }
-import ./page { Move, Page }
+import ./grid { Grid, Spot }
+import ./page { Depth, Move, Page }
 import ./parchment { Age, Parchment, Terrain }
 
 table terrain_for(mark: Char) -> Terrain {
@@ -15,14 +15,20 @@ table terrain_for(mark: Char) -> Terrain {
 }
 
 // Each map is drawn from the top left corner, newest first, with a slash between its rows. All the
-// rest is crag. The pilgrim starts in that corner.
-pub fn sketch(maps: [Str]) -> Page {
+// rest is crag. The pilgrim starts in that corner. `worn` is drawn the same way, and has a digit
+// for the layers that each cell has lost.
+pub fn sketch(maps: [Str], worn: Str = "", allowance: Size = 9) -> Page {
   var parchment = Parchment.filled(:crag)
   for depth, map in maps {
     for (spot, mark) in marks(map) { parchment.draw(Age.all[depth], spot, terrain_for(mark)) }
   }
 
-  Page.new(parchment, at(0, 0))
+  var wear = Grid.filled<Depth>(0)
+  for (spot, mark) in marks(worn) {
+    wear.set(spot, Depth(mark.to_digit(10) else panic("no digit")))
+  }
+
+  Page.new(parchment, wear, at(0, 0), allowance)
 }
 
 fn marks(map: Str) -> List<(Spot, Char)> {
@@ -41,6 +47,11 @@ table move_for(letter: Char) -> Move {
   'e'  => :step(:east)
   's'  => :step(:south)
   'w'  => :step(:west)
+  'N'  => :turn(:north)
+  'E'  => :turn(:east)
+  'S'  => :turn(:south)
+  'W'  => :turn(:west)
+  'x'  => :scrape
   else => panic("no such move")
 }
 

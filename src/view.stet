@@ -13,7 +13,8 @@ table arrow_key(direction: Direction) -> Key {
   :west  => :left
 }
 
-table glyph(terrain: Terrain) -> Str {
+table glyph(terrain: Terrain?) -> Str {
+  none     => " "
   :meadow  => "."
   :orchard => "o"
   :road    => "="
@@ -27,12 +28,18 @@ table glyph(terrain: Terrain) -> Str {
 // This runs again after every key or timer, so it changes the state only inside a handler.
 pub fn show(edit app: App) {
   ui.canvas((edit frame) => draw_map(edit frame, app.page))
-  ui.label(if app.page.outcome is :arrived { "She has arrived." } else { "Find the shrine." })
+  ui.label(match app.page.outcome {
+    :walking => "Find the shrine. Scrapes left: {app.page.scrapes_left}"
+    :arrived => "She has arrived."
+    :torn => "The page is torn."
+  })
 
   for direction in Direction.all {
     if ui.is_pressed(arrow_key(direction)) { app.play(:step(direction)) }
+    if ui.is_pressed(arrow_key(direction), mods: :shift) { app.play(:turn(direction)) }
   }
 
+  if ui.is_pressed(:char(' ')) { app.play(:scrape) }
   if ui.is_pressed(:char('q')) { ui.quit() }
 }
 

@@ -14,3 +14,8 @@ test "an arrow key moves the pilgrim" {
   expect screen_after("").contains(". @ . ~ . +")
   expect screen_after(right).contains(". . @ ~ . +")
 }
+
+test "Space scrapes the ground ahead" {
+  screen = screen_after("{right} ")
+  expect screen.contains(". . @ . . +") and screen.contains("Scrapes left: 4")
+}
