@@ -12,6 +12,13 @@ pub table Direction | dx: Int | dy: Int {
   west              | -1      | 0
 }
 
+pub table Direction.opposite(self) -> Direction {
+  :north => :south
+  :east  => :west
+  :south => :north
+  :west  => :east
+}
+
 pub type Column = Int where 0 <= it < width
 pub type Row = Int where 0 <= it < height
 pub data Spot { x: Column, y: Row }

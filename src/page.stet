@@ -8,10 +8,15 @@ pub const hole = 4
 
 pub type Move = step(Direction) | turn(Direction) | scrape
 pub type Outcome = walking | arrived | torn
-pub type Refusal = page_over | edge | blocked(Terrain) | no_scrapes_left
+pub type Refusal = page_over | edge | blocked(Terrain) | upstream | no_scrapes_left
 
 // What came of a move.
 pub type Report = walked | turned | scraped | refused(Refusal)
+
+table Report.takes_time(self) -> Bool {
+  :walked or :scraped    => true
+  :turned or :refused(_) => false
+}
 
 pub type Page {
   pub readonly parchment: Frozen<Parchment>,
@@ -74,7 +79,7 @@ pub fn Page.play(edit self, move: Move) -> Report {
   claim @parchment == old @parchment
 
   if @outcome is not :walking { return :refused(:page_over) }
-  match move {
+  report = match move {
     :step(direction) => @step(direction)
     :turn(direction) => {
       @facing = direction
@@ -82,6 +87,9 @@ pub fn Page.play(edit self, move: Move) -> Report {
     }
     :scrape => @scrape()
   }
+
+  if report.takes_time() and @outcome is :walking { @drift() }
+  report
 }
 
 spec fn Page.can_scrape(self) -> Bool {
@@ -96,6 +104,7 @@ fn Page.step(edit self, direction: Direction) -> Report {
   target = @ahead() else return :refused(:edge)
   ground = @ground(target) else panic("a page with a hole in it is over")
   if not ground.bears_pilgrim() { return :refused(:blocked(ground)) }
+  if ground == :river(direction.opposite()) { return :refused(:upstream) }
 
   @pilgrim = target
   if ground is :shrine { @outcome = :arrived }
@@ -112,4 +121,20 @@ fn Page.scrape(edit self) -> Report {
   @wear.set(target, @wear.at(target) + 1)
   if @wear.at(target) == hole { @outcome = :torn }
   :scraped
+}
+
+// A river carries her for as far as it's exposed. One that ran in a ring would never set her down,
+// so a ride is no longer than the page has cells.
+fn Page.drift(edit self) {
+  proved require @outcome is :walking
+
+  for _ in 0..grid.cell_count {
+    some(:river(flow)) = @ground(@pilgrim) else return
+    downstream = @pilgrim.next(flow) else return
+    if @ground(downstream) is not some(:river(_)) { return }
+    if @age_at(downstream) != @age_at(@pilgrim) { return }
+
+    @pilgrim = downstream
+    @facing = flow
+  }
 }

@@ -58,3 +58,28 @@ test "she can still walk once the allowance is spent" {
 test "scraping off the edge of the page costs nothing" {
   expect after(sketch(["."]), "Nx").scrapes_left == 9
 }
+
+test "a river carries her round its bends to where it ends" {
+  page = after(sketch([".>>v/^^^v/^^^>."]), "e")
+  expect page.pilgrim == at(3, 2)
+  expect after(page, "e").pilgrim == at(4, 2)
+}
+
+test "she can't step into a river against its flow" {
+  var page = sketch([".<"])
+  expect page.play(:step(:east)) == :refused(:upstream)
+}
+
+test "a covered river is dammed, and flows again once it's exposed" {
+  page = after(sketch([".~~~~~", "^>>>>>"], worn: "011011"), "e")
+  expect page.pilgrim == at(2, 0)
+  expect after(page, "x").pilgrim == at(5, 0)
+}
+
+test "a river doesn't carry her into one of another age" {
+  expect after(sketch([".>>", "^^>>"], worn: "0011"), "e").pilgrim == at(1, 0)
+}
+
+test "a river that runs in a circle still ends the move" {
+  expect after(sketch([".><"]), "e").outcome == :walking
+}

@@ -1,5 +1,5 @@
 // The four maps that have been drawn on a page, one over another. They never change during play.
-import ./grid { Grid, Spot }
+import ./grid { Direction, Grid, Spot }
 
 // Newest first, so an age's position is the number of layers that cover it on an unworn page.
 pub table Age | title: Str {
@@ -11,11 +11,20 @@ pub table Age | title: Str {
 
 pub const age_count = 4
 
-pub type Terrain = meadow | orchard | road | shrine | lake | forest | crag | wall
+pub type Terrain =
+  | meadow
+  | orchard
+  | road
+  | shrine
+  | river(flow: Direction)
+  | lake
+  | forest
+  | crag
+  | wall
 
 pub table Terrain.bears_pilgrim(self) -> Bool {
-  :meadow or :orchard or :road or :shrine => true
-  :lake or :forest or :crag or :wall      => false
+  :meadow or :orchard or :road or :shrine or :river(_) => true
+  :lake or :forest or :crag or :wall                   => false
 }
 
 pub type Parchment { maps: [Grid<Terrain>; age_count] }

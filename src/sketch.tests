@@ -8,6 +8,9 @@ table terrain_for(mark: Char) -> Terrain {
   'o'  => :orchard
   '='  => :road
   '+'  => :shrine
+  '>'  => :river(:east)
+  '<'  => :river(:west)
+  'v'  => :river(:south)
   '~'  => :lake
   'f'  => :forest
   '#'  => :wall

@@ -14,15 +14,16 @@ table arrow_key(direction: Direction) -> Key {
 }
 
 table glyph(terrain: Terrain?) -> Str {
-  none     => " "
-  :meadow  => "."
-  :orchard => "o"
-  :road    => "="
-  :shrine  => "+"
-  :lake    => "~"
-  :forest  => "f"
-  :crag    => "^"
-  :wall    => "#"
+  none      => " "
+  :meadow   => "."
+  :orchard  => "o"
+  :road     => "="
+  :shrine   => "+"
+  :river(_) => ">"
+  :lake     => "~"
+  :forest   => "f"
+  :crag     => "^"
+  :wall     => "#"
 }
 
 // This runs again after every key or timer, so it changes the state only inside a handler.
