@@ -11,11 +11,11 @@ pub type Outcome = walking | arrived | torn
 pub type Refusal = page_over | edge | blocked(Terrain) | upstream | no_scrapes_left
 
 // What came of a move.
-pub type Report = walked | turned | scraped | refused(Refusal)
+pub type Report = walked | used_door | turned | scraped | refused(Refusal)
 
 table Report.takes_time(self) -> Bool {
-  :walked or :scraped    => true
-  :turned or :refused(_) => false
+  :walked or :used_door or :scraped => true
+  :turned or :refused(_)            => false
 }
 
 pub type Page {
@@ -106,9 +106,20 @@ fn Page.step(edit self, direction: Direction) -> Report {
   if not ground.bears_pilgrim() { return :refused(:blocked(ground)) }
   if ground == :river(direction.opposite()) { return :refused(:upstream) }
 
+  if @door_exit(target) is some(exit) {
+    @pilgrim = exit
+    return :used_door
+  }
+
   @pilgrim = target
   if ground is :shrine { @outcome = :arrived }
   :walked
+}
+
+// Returns where the door on this cell leads. It's shut unless both of its ends are exposed.
+pub fn Page.door_exit(self, spot: Spot) -> Spot? {
+  some(:door(twin)) = @ground(spot) else return none
+  if @ground(twin) == :door(spot) and @age_at(twin) == @age_at(spot) { twin } else { none }
 }
 
 fn Page.scrape(edit self) -> Report {

@@ -83,3 +83,14 @@ test "a river doesn't carry her into one of another age" {
 test "a river that runs in a circle still ends the move" {
   expect after(sketch([".><"]), "e").outcome == :walking
 }
+
+test "a door leads to its twin, and back" {
+  page = after(sketch([".#^^.", "^D^D"], worn: "0001"), "xe")
+  expect page.pilgrim == at(3, 0)
+  expect after(page, "ew").pilgrim == at(1, 0)
+}
+
+test "a door is shut while its twin is covered or scraped away" {
+  page = sketch([".#^~", "^D^D", "^^^~"], worn: each("0000", "0002"))
+  expect after(page, "xe").pilgrim == at(1, 0)
+}

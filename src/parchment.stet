@@ -17,14 +17,15 @@ pub type Terrain =
   | road
   | shrine
   | river(flow: Direction)
+  | door(twin: Spot)
   | lake
   | forest
   | crag
   | wall
 
 pub table Terrain.bears_pilgrim(self) -> Bool {
-  :meadow or :orchard or :road or :shrine or :river(_) => true
-  :lake or :forest or :crag or :wall                   => false
+  :meadow or :orchard or :road or :shrine or :river(_) or :door(_) => true
+  :lake or :forest or :crag or :wall                               => false
 }
 
 pub type Parchment { maps: [Grid<Terrain>; age_count] }

@@ -20,10 +20,16 @@ table terrain_for(mark: Char) -> Terrain {
 // Each map is drawn from the top left corner, newest first, with a slash between its rows. All the
 // rest is crag. The pilgrim starts in that corner. `worn` is drawn the same way, and has a digit
 // for the layers that each cell has lost.
+// Two Ds in one map are the ends of a door.
 pub fn sketch(maps: [Str], worn: Str = "", allowance: Size = 9) -> Page {
   var parchment = Parchment.filled(:crag)
   for depth, map in maps {
-    for (spot, mark) in marks(map) { parchment.draw(Age.all[depth], spot, terrain_for(mark)) }
+    age = Age.all[depth]
+    for (spot, mark) in marks(map) { parchment.draw(age, spot, terrain_for(mark)) }
+    if marks(map).filter(((_, mark)) => mark == 'D') is [(one, _), (other, _)] {
+      parchment.draw(age, one, :door(other))
+      parchment.draw(age, other, :door(one))
+    }
   }
 
   var wear = Grid.filled<Depth>(0)

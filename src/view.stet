@@ -20,6 +20,7 @@ table glyph(terrain: Terrain?) -> Str {
   :road     => "="
   :shrine   => "+"
   :river(_) => ">"
+  :door(_)  => "D"
   :lake     => "~"
   :forest   => "f"
   :crag     => "^"
