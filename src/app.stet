@@ -14,5 +14,5 @@ fn practice_page() -> Page {
   var parchment = Parchment.filled(:meadow)
   for y in 2..grid.height { parchment.draw(:surveyors, Spot { x: 3, y }, :lake) }
   for age in Age.all { parchment.draw(age, Spot { x: 5, y: 8 }, :shrine) }
-  Page.new(parchment, Grid.filled<page.Depth>(0), Spot { x: 1, y: 8 }, 5)
+  Page.new(parchment, Grid.filled<page.Depth>(0), [], Spot { x: 1, y: 8 }, 5)
 }

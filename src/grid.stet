@@ -30,6 +30,26 @@ pub fn Spot.next(self, direction: Direction) -> Spot? {
   spot_at(@x + direction.dx, @y + direction.dy)
 }
 
+// Counts steps, which are never diagonal.
+pub fn Spot.distance(self, other: Spot) -> Int { (@x - other.x).abs() + (@y - other.y).abs() }
+
+// Returns the directions that lead closer to `other`, with the longer way first. In a tie, that's
+// east or west.
+pub fn Spot.directions_to(self, other: Spot) -> List<Direction> {
+  (dx, dy) = (other.x - @x, other.y - @y)
+  var directions = List<Direction>()
+  if dx != 0 {
+    directions.push(if dx > 0 { :east } else { :west })
+  }
+
+  if dy != 0 {
+    directions.push(if dy > 0 { :south } else { :north })
+  }
+
+  if dy.abs() > dx.abs() { directions.reverse() }
+  directions
+}
+
 pub const all_spots: List<Spot> =
   List.filled_by(cell_count, i => Spot { x: i % width, y: i / width })
 

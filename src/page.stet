@@ -6,22 +6,26 @@ import ./parchment { Age, Parchment, Terrain }
 pub type Depth = u8 where it <= hole
 pub const hole = 4
 
-pub type Move = step(Direction) | turn(Direction) | scrape
-pub type Outcome = walking | arrived | torn
-pub type Refusal = page_over | edge | blocked(Terrain) | upstream | no_scrapes_left
+pub type Move = step(Direction) | turn(Direction) | scrape | wait
+pub type Outcome = walking | arrived | torn | caught
+pub type Refusal = page_over | edge | blocked(Terrain) | upstream | beast_there | no_scrapes_left
 
 // What came of a move.
-pub type Report = walked | used_door | turned | scraped | refused(Refusal)
+pub type Report = walked | used_door | turned | scraped | waited | refused(Refusal)
 
 table Report.takes_time(self) -> Bool {
-  :walked or :used_door or :scraped => true
-  :turned or :refused(_)            => false
+  :walked or :used_door or :scraped or :waited => true
+  :turned or :refused(_)                       => false
 }
+
+// A beast that's awake takes one turn to crouch, and springs one cell in the next.
+pub data Beast { age: Age, spot: Spot, is_crouched: Bool = false }
 
 pub type Page {
   pub readonly parchment: Frozen<Parchment>,
   pub readonly wear: Grid<Depth>,
   pub readonly scrapes_left: Size,
+  pub readonly beasts: List<Beast>,
   pub readonly pilgrim: Spot,
   pub readonly facing: Direction = :east,
   pub readonly outcome: Outcome = :walking,
@@ -35,22 +39,36 @@ pub type Page {
   }
   // A page is only won at the shrine.
   claim if @outcome == :arrived { exposed(@parchment, @wear, @pilgrim) == :shrine }
+  // A beast keeps to its own map's dry land, and is never scraped away.
+  claim every beast in @beasts { is_at_home(@parchment, @wear, beast) }
+  // She's only ever caught by a beast of the age that she stands on.
+  claim if @outcome == :caught {
+    any beast in @beasts {
+      beast.spot == @pilgrim and Int(beast.age) == @wear.at(@pilgrim)
+    }
+  }
 
 // `wear` has the patches that earlier hands have scraped.
 pub fn Page.new(
   take parchment: Parchment,
   wear: Grid<Depth>,
+  beasts: List<Beast>,
   start: Spot,
   allowance: Size,
 ) -> Page {
   require exposed(parchment, wear, start) is some(ground) and ground.bears_pilgrim()
   require wear.rows.all(row => row.all(depth => depth < hole))
+  require beasts.all(beast => is_at_home(parchment, wear, beast))
 
-  Page { parchment: Frozen.of(parchment), wear, scrapes_left: allowance, pilgrim: start }
+  Page { parchment: Frozen.of(parchment), wear, scrapes_left: allowance, beasts, pilgrim: start }
 }
 
 fn exposed(parchment: Parchment, wear: Grid<Depth>, spot: Spot) -> Terrain? {
   parchment.terrain(try age_at_depth(wear.at(spot)), spot)
+}
+
+fn is_at_home(parchment: Parchment, wear: Grid<Depth>, beast: Beast) -> Bool {
+  parchment.terrain(beast.age, beast.spot).bears_beast() and wear.at(beast.spot) <= Int(beast.age)
 }
 
 fn age_at_depth(depth: Depth) -> Age? {
@@ -67,6 +85,12 @@ pub fn Page.ground(self, spot: Spot) -> Terrain? { exposed(@parchment, @wear, sp
 
 pub fn Page.ahead(self) -> Spot? { @pilgrim.next(@facing) }
 
+pub fn Page.is_awake(self, beast: Beast) -> Bool { @age_at(beast.spot) == beast.age }
+
+pub fn Page.has_awake_beast(self, spot: Spot) -> Bool {
+  @beasts.any(beast => beast.spot == spot and @is_awake(beast))
+}
+
 pub fn Page.play(edit self, move: Move) -> Report {
   // A scrape takes one layer off the cell ahead and costs one. Nothing else wears or costs.
   claim every spot: Spot {
@@ -77,6 +101,7 @@ pub fn Page.play(edit self, move: Move) -> Report {
   claim @scrapes_left == old @scrapes_left - if result == :scraped { 1 } else { 0 }
   claim (result == :scraped) == (move == :scrape and (old self).can_scrape())
   claim @parchment == old @parchment
+  claim follow_their_age(old @beasts, @beasts, @wear)
 
   if @outcome is not :walking { return :refused(:page_over) }
   report = match move {
@@ -86,14 +111,32 @@ pub fn Page.play(edit self, move: Move) -> Report {
       :turned
     }
     :scrape => @scrape()
+    :wait => :waited
   }
 
-  if report.takes_time() and @outcome is :walking { @drift() }
+  if report.takes_time() and @outcome is :walking {
+    @drift()
+    @move_beasts()
+  }
+
   report
 }
 
 spec fn Page.can_scrape(self) -> Bool {
-  @outcome == :walking and @scrapes_left > 0 and @ahead() is not none
+  @outcome == :walking
+    and @scrapes_left > 0
+    and @ahead() is some(target)
+    and not any beast in @beasts { beast.spot == target and Int(beast.age) == @wear.at(target) }
+}
+
+// Each beast has stayed, or has gone one step between two exposed cells of its own age.
+spec fn follow_their_age(before: [Beast], after: [Beast], wear: Grid<Depth>) -> Bool {
+  after.size == before.size and every i in 0..before.size {
+    (from, to, depth) = (before[i].spot, after[i].spot, Int(before[i].age))
+    is_one_step = (from.x - to.x).abs() + (from.y - to.y).abs() == 1
+    after[i].age == before[i].age
+      and (to == from or (is_one_step and wear.at(from) == depth and wear.at(to) == depth))
+  }
 }
 
 // She turns that way even if she can't go there.
@@ -105,6 +148,7 @@ fn Page.step(edit self, direction: Direction) -> Report {
   ground = @ground(target) else panic("a page with a hole in it is over")
   if not ground.bears_pilgrim() { return :refused(:blocked(ground)) }
   if ground == :river(direction.opposite()) { return :refused(:upstream) }
+  if @has_awake_beast(target) { return :refused(:beast_there) }
 
   if @door_exit(target) is some(exit) {
     @pilgrim = exit
@@ -126,6 +170,7 @@ fn Page.scrape(edit self) -> Report {
   proved require @outcome is :walking
 
   target = @ahead() else return :refused(:edge)
+  if @has_awake_beast(target) { return :refused(:beast_there) }
   if @scrapes_left == 0 { return :refused(:no_scrapes_left) }
 
   @scrapes_left -= 1
@@ -148,4 +193,35 @@ fn Page.drift(edit self) {
     @pilgrim = downstream
     @facing = flow
   }
+}
+
+fn Page.move_beasts(edit self) {
+  proved require @outcome is :walking
+  claim follow_their_age(old @beasts, @beasts, @wear)
+
+  for i in 0..@beasts.size {
+    beast = @beasts[i]
+    if not @is_awake(beast) { continue }
+    if not beast.is_crouched {
+      @beasts[i].is_crouched = true
+    } else if @spring_target(beast) is some(target) {
+      @beasts[i] = Beast { age: beast.age, spot: target }
+      if target == @pilgrim {
+        @outcome = :caught
+        return
+      }
+    }
+  }
+}
+
+// A beast only goes straight for her, so it can be lured into a corner.
+fn Page.spring_target(self, beast: Beast) -> Spot? {
+  for direction in beast.spot.directions_to(@pilgrim) {
+    target = beast.spot.next(direction) else continue
+    is_own_land =
+      @age_at(target) == beast.age and @parchment.terrain(beast.age, target).bears_beast()
+    if is_own_land and not @has_awake_beast(target) { return target }
+  }
+
+  none
 }

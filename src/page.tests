@@ -94,3 +94,53 @@ test "a door is shut while its twin is covered or scraped away" {
   page = sketch([".#^~", "^D^D", "^^^~"], worn: each("0000", "0002"))
   expect after(page, "xe").pilgrim == at(1, 0)
 }
+
+test "a covered beast sleeps, and she can walk over it" {
+  page = after(sketch(["...", ".B."]), "ezze")
+  expect page.beasts == [Beast { age: :kings, spot: at(1, 0) }] and page.pilgrim == at(2, 0)
+}
+
+test "an exposed beast wakes, and gives her one move to get away" {
+  page = after(sketch(["^~/.", ".B"], worn: "1"), "x")
+  expect page.is_awake(page.beasts[0]) and page.outcome == :walking
+  expect after(page, "z").outcome == :caught
+  expect after(page, "szzzz").outcome == :walking
+}
+
+test "a beast moves every other turn" {
+  page = sketch([".....B"])
+  expect ["z", "zz", "zzz", "zzzz"].map(moves => after(page, moves).beasts[0].spot.x)
+    == [5, 4, 4, 3]
+}
+
+test "turning and refused moves give a beast no time" {
+  expect after(sketch([".B"]), "NSWnwsex").beasts == [Beast { age: :surveyors, spot: at(1, 0) }]
+}
+
+test "a beast stops at newer ground and at older ground" {
+  page = sketch(["....", "...B", "...."], worn: each("1011", "1211"))
+  expect after(page, "zzzzzzzz").beasts[0].spot == at(2, 0)
+}
+
+test "a scrape cuts a beast off" {
+  expect after(sketch(["..B", "..."]), "xzzzz").beasts[0].spot == at(2, 0)
+}
+
+test "a beast doesn't swim, or enter a door or the shrine" {
+  page = sketch([".{each("<", "~", "D", "+")}B/^^^D"])
+  expect after(page, "zzzz").beasts[0].spot == at(2, 0)
+}
+
+test "a beast takes the longer way first, and the other if that's shut" {
+  expect after(sketch(["../../.B"]), "zz").beasts[0].spot == at(1, 1)
+  expect after(sketch(["../.^/.B"]), "zz").beasts[0].spot == at(0, 2)
+}
+
+test "beasts don't share a cell" {
+  expect after(sketch([".~B.B"]), "zzzzzz").beasts.map(beast => beast.spot.x) == [2, 3]
+}
+
+test "she can neither walk into a beast nor scrape it away" {
+  var page = sketch([".B"])
+  expect page.play(each(Move.step(:east), Move.scrape)) == :refused(:beast_there)
+}

@@ -2,11 +2,11 @@
 import ./grid { Direction, Grid, Spot }
 
 // Newest first, so an age's position is the number of layers that cover it on an unworn page.
-pub table Age | title: Str {
-  surveyors   | "Surveyors"
-  kings       | "Kings"
-  monks       | "Monks"
-  giants      | "Giants"
+pub table Age | title: Str  | beast: Str {
+  surveyors   | "Surveyors" | "hound"
+  kings       | "Kings"     | "lion"
+  monks       | "Monks"     | "bear"
+  giants      | "Giants"    | "wyrm"
 }
 
 pub const age_count = 4
@@ -27,6 +27,8 @@ pub table Terrain.bears_pilgrim(self) -> Bool {
   :meadow or :orchard or :road or :shrine or :river(_) or :door(_) => true
   :lake or :forest or :crag or :wall                               => false
 }
+
+pub fn Terrain.bears_beast(self) -> Bool { self is :meadow | :orchard | :road }
 
 pub type Parchment { maps: [Grid<Terrain>; age_count] }
 

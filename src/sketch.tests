@@ -1,31 +1,35 @@
 // Builds small pages for tests, from a few characters for each map.
 import ./grid { Grid, Spot }
-import ./page { Depth, Move, Page }
+import ./page { Beast, Depth, Move, Page }
 import ./parchment { Age, Parchment, Terrain }
 
 table terrain_for(mark: Char) -> Terrain {
-  '.'  => :meadow
-  'o'  => :orchard
-  '='  => :road
-  '+'  => :shrine
-  '>'  => :river(:east)
-  '<'  => :river(:west)
-  'v'  => :river(:south)
-  '~'  => :lake
-  'f'  => :forest
-  '#'  => :wall
-  else => :crag
+  '.' or 'B' => :meadow
+  'o'        => :orchard
+  '='        => :road
+  '+'        => :shrine
+  '>'        => :river(:east)
+  '<'        => :river(:west)
+  'v'        => :river(:south)
+  '~'        => :lake
+  'f'        => :forest
+  '#'        => :wall
+  else       => :crag
 }
 
 // Each map is drawn from the top left corner, newest first, with a slash between its rows. All the
 // rest is crag. The pilgrim starts in that corner. `worn` is drawn the same way, and has a digit
 // for the layers that each cell has lost.
-// Two Ds in one map are the ends of a door.
+// Two Ds in one map are the ends of a door, and a B is a beast in a meadow.
 pub fn sketch(maps: [Str], worn: Str = "", allowance: Size = 9) -> Page {
-  var parchment = Parchment.filled(:crag)
+  var parchment = Parchment.filled(:crag), beasts = List<Beast>()
   for depth, map in maps {
     age = Age.all[depth]
-    for (spot, mark) in marks(map) { parchment.draw(age, spot, terrain_for(mark)) }
+    for (spot, mark) in marks(map) {
+      parchment.draw(age, spot, terrain_for(mark))
+      if mark == 'B' { beasts.push(Beast { age, spot }) }
+    }
+
     if marks(map).filter(((_, mark)) => mark == 'D') is [(one, _), (other, _)] {
       parchment.draw(age, one, :door(other))
       parchment.draw(age, other, :door(one))
@@ -37,7 +41,7 @@ pub fn sketch(maps: [Str], worn: Str = "", allowance: Size = 9) -> Page {
     wear.set(spot, Depth(mark.to_digit(10) else panic("no digit")))
   }
 
-  Page.new(parchment, wear, at(0, 0), allowance)
+  Page.new(parchment, wear, beasts, at(0, 0), allowance)
 }
 
 fn marks(map: Str) -> List<(Spot, Char)> {
@@ -60,6 +64,7 @@ table move_for(letter: Char) -> Move {
   'E'  => :turn(:east)
   'S'  => :turn(:south)
   'W'  => :turn(:west)
+  'z'  => :wait
   'x'  => :scrape
   else => panic("no such move")
 }

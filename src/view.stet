@@ -33,6 +33,7 @@ pub fn show(edit app: App) {
   ui.label(match app.page.outcome {
     :walking => "Find the shrine. Scrapes left: {app.page.scrapes_left}"
     :arrived => "She has arrived."
+    :caught => "A beast has caught her."
     :torn => "The page is torn."
   })
 
@@ -42,12 +43,20 @@ pub fn show(edit app: App) {
   }
 
   if ui.is_pressed(:char(' ')) { app.play(:scrape) }
+  if ui.is_pressed(:char('.')) { app.play(:wait) }
   if ui.is_pressed(:char('q')) { ui.quit() }
 }
 
 fn draw_map(edit frame: Frame, page: Page) {
   for spot in grid.all_spots {
-    text = if spot == page.pilgrim { "@" } else { glyph(page.ground(spot)) }
+    text = if spot == page.pilgrim {
+      "@"
+    } else if page.has_awake_beast(spot) {
+      "B"
+    } else {
+      glyph(page.ground(spot))
+    }
+
     frame.put(2 * spot.x, spot.y, text, Style {})
   }
 }
