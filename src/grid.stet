@@ -12,12 +12,14 @@ pub table Direction | dx: Int | dy: Int {
   west              | -1      | 0
 }
 
-pub table Direction.opposite(self) -> Direction {
-  :north => :south
-  :east  => :west
-  :south => :north
-  :west  => :east
+pub table Direction.clockwise(self) -> Direction {
+  :north => :east
+  :east  => :south
+  :south => :west
+  :west  => :north
 }
+
+pub fn Direction.opposite(self) -> Direction { @clockwise().clockwise() }
 
 pub type Column = Int where 0 <= it < width
 pub type Row = Int where 0 <= it < height

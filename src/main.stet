@@ -7,13 +7,21 @@ import screen_io { ScreenIo }
 import terminal
 import extra/term_ui as ui
 import ./app { App }
+import ./book
 import ./view
 
 // Walk a map drawn over three older maps, scraping it away to use what lies beneath.
-data Options is cli.Cli {}
+data Options {
+  seed: u32?,  // draw the same book as before, and not a new one
+}
+
+Options is cli.Cli { seed as "--seed N" }
 
 // How long the program has to finish after a signal such as SIGTERM.
 const time_to_stop = 5s
+
+// A new book gets a seed that's short enough to read out to a friend.
+const new_seed_count = 1_000_000
 
 // Takes over the terminal, runs the view until it ends, and then puts the terminal back.
 fn run_on_screen(edit app: App) -> ui.Ending {
@@ -29,8 +37,9 @@ fn run_on_screen(edit app: App) -> ui.Ending {
 }
 
 fn main() -> u8 {
-  _ = cli.read<Options>("scraped-map") catch e { return cli.report(e) }
-  var app = App.new()
+  options = cli.read<Options>("scraped-map") catch e { return cli.report(e) }
+  seed = options.seed else u32(Random.below(new_seed_count))
+  var app = App.new(book.make_page(seed))
   ending = run_on_screen(edit app) catch e {
     return io.report(1, "scraped-map: can't use the terminal: {e}")
   }
