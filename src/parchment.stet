@@ -23,6 +23,19 @@ pub type Terrain =
   | crag
   | wall
 
+pub table Terrain.noun(self) -> Str {
+  :meadow   => "meadow"
+  :orchard  => "orchard"
+  :road     => "road"
+  :shrine   => "shrine"
+  :river(_) => "river"
+  :door(_)  => "door"
+  :lake     => "lake"
+  :forest   => "forest"
+  :crag     => "crag"
+  :wall     => "wall"
+}
+
 pub table Terrain.bears_pilgrim(self) -> Bool {
   :meadow or :orchard or :road or :shrine or :river(_) or :door(_) => true
   :lake or :forest or :crag or :wall                               => false

@@ -1,45 +1,28 @@
-// What the screen shows, and what each key does.
+// What each key does.
 import extra/term_ui as ui
-import extra/tui { Frame, Key, Style }
+import extra/tui { Key }
 import ./app { App }
 import ./grid { Direction }
-import ./page { Page }
-import ./parchment { Terrain }
+import ./screen
 
-table arrow_key(direction: Direction) -> Key {
-  :north => :up
-  :east  => :right
-  :south => :down
-  :west  => :left
-}
-
-table glyph(terrain: Terrain?) -> Str {
-  none      => " "
-  :meadow   => "."
-  :orchard  => "o"
-  :road     => "="
-  :shrine   => "+"
-  :river(_) => ">"
-  :door(_)  => "D"
-  :lake     => "~"
-  :forest   => "f"
-  :crag     => "^"
-  :wall     => "#"
+// Each direction has an arrow, and a letter from WASD and from vi. With Shift, she only turns.
+table keys_for(direction: Direction) -> (Key, Str) {
+  :north => (:up, "wk")
+  :east  => (:right, "dl")
+  :south => (:down, "sj")
+  :west  => (:left, "ah")
 }
 
 // This runs again after every key or timer, so it changes the state only inside a handler.
 pub fn show(edit app: App) {
-  ui.canvas((edit frame) => draw_map(edit frame, app.page))
-  ui.label(match app.page.outcome {
-    :walking => "Find the shrine. Scrapes left: {app.page.scrapes_left}"
-    :arrived => "She has arrived."
-    :caught => "A beast has caught her."
-    :torn => "The page is torn."
-  })
+  ui.canvas((edit frame) => screen.draw(edit frame, app))
 
   for direction in Direction.all {
-    if ui.is_pressed(arrow_key(direction)) { app.play(:step(direction)) }
-    if ui.is_pressed(arrow_key(direction), mods: :shift) { app.play(:turn(direction)) }
+    (arrow, letters) = keys_for(direction)
+    if ui.is_pressed(arrow) or is_any_pressed(letters) { app.play(:step(direction)) }
+    if ui.is_pressed(arrow, mods: :shift) or is_any_pressed(letters.upper_ascii()) {
+      app.play(:turn(direction))
+    }
   }
 
   if ui.is_pressed(:char(' ')) { app.play(:scrape) }
@@ -47,16 +30,6 @@ pub fn show(edit app: App) {
   if ui.is_pressed(:char('q')) { ui.quit() }
 }
 
-fn draw_map(edit frame: Frame, page: Page) {
-  for spot in grid.all_spots {
-    text = if spot == page.pilgrim {
-      "@"
-    } else if page.has_awake_beast(spot) {
-      "B"
-    } else {
-      glyph(page.ground(spot))
-    }
-
-    frame.put(2 * spot.x, spot.y, text, Style {})
-  }
+fn is_any_pressed(letters: Str) -> Bool {
+  letters.char_list().any(letter => ui.is_pressed(:char(letter)))
 }

@@ -2,21 +2,36 @@
 import ./sketch { sketch }
 
 const right = "\x1b[C"
+const shift_down = "\x1b[1;2B"
+
+fn lakeside() -> App { App.new(sketch(["...~.+", "^^^o"], allowance: 5)) }
 
 // Returns the text on the screen after these keys are typed.
-fn screen_after(keys: Str) -> Text {
-  var app = App.new(sketch(["...~.+", "......"], allowance: 5)), session = ui.Session.new((80, 24))
+fn screen_after(take app: App, keys: Str, size: (Int, Int) = (80, 24)) -> Text {
+  var session = ui.Session.new(size)
   session.send_keys(keys)
   frame = session.render((edit provider) => with ui.View = edit provider { show(edit app) })
   frame.text()
 }
 
-test "an arrow key moves the pilgrim" {
-  expect screen_after("").contains("@ . . ~ . +")
-  expect screen_after(right).contains(". @ . ~ . +")
+test "an arrow or a letter moves her" {
+  expect screen_after(lakeside(), "").contains("@▸. . ≈≈. †")
+  expect screen_after(lakeside(), each(right, "d", "l")).contains(". @▸. ≈≈. †")
+}
+
+test "with Shift, she turns without moving" {
+  expect screen_after(lakeside(), each(shift_down, "S", "J")).contains("@▾. . ≈≈")
+  expect screen_after(lakeside(), "dA").contains(". ◂@. ≈≈")
 }
 
 test "Space scrapes the ground ahead" {
-  screen = screen_after("{right}{right} ")
-  expect screen.contains(". . @ . . +") and screen.contains("Scrapes left: 4")
+  text = screen_after(lakeside(), "dd ")
+  expect text.contains(". . @▸° . †") and text.contains("Scrapes left: 4")
+  expect text.contains("She uncovers the Kings' orchard.")
+}
+
+test "a screen of any size shows the map, or says that it's too small" (columns: u8, rows: u8) {
+  text = screen_after(lakeside(), "", (Int(columns), Int(rows)))
+  expect text.contains("@▸") == (columns >= 80 and rows >= 24)
+  expect screen_after(lakeside(), "", (79, 24)).contains("The map needs 80 by 24.")
 }

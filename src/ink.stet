@@ -1,0 +1,136 @@
+// How each cell of a page looks. A cell is two characters, on paper whose tint shows its age.
+import extra/tui { Color, Run, Style }
+import ./grid { Direction, Spot }
+import ./page { Beast, Page }
+import ./parchment { Age, Parchment, Terrain }
+
+pub type Rgb = (u8, u8, u8)
+
+pub const black: Rgb = (38, 28, 22)
+pub const red: Rgb = (168, 24, 24)
+const gold: Rgb = (255, 214, 80)
+const white: Rgb = (255, 250, 236)
+
+pub table paper(age: Age) -> Rgb {
+  :surveyors => (240, 229, 198)
+  :kings     => (240, 186, 140)
+  :monks     => (168, 210, 170)
+  :giants    => (196, 176, 224)
+}
+
+table pigment(terrain: Terrain) -> Rgb {
+  :meadow             => (130, 116, 70)
+  :orchard            => (150, 60, 30)
+  :road               => (96, 52, 20)
+  :shrine or :door(_) => red
+  :river(_)           => (16, 70, 190)
+  :lake               => (52, 96, 140)
+  :forest             => (48, 92, 52)
+  :crag or :wall      => (92, 76, 66)
+}
+
+// A road is drawn here as it is in a legend. On a map, it bends to meet its neighbors.
+pub table glyph(terrain: Terrain) -> Str {
+  :meadow        => ". "
+  :orchard       => "° "
+  :road          => "══"
+  :shrine        => "† "
+  :river(:north) => "↑~"
+  :river(:east)  => "→~"
+  :river(:south) => "↓~"
+  :river(:west)  => "←~"
+  :door(_)       => "∩ "
+  :lake          => "≈≈"
+  :forest        => "♣♣"
+  :crag          => "/\\"
+  :wall          => "▒▒"
+}
+
+table road_glyph(north: Bool, east: Bool, south: Bool, west: Bool) -> Str {
+  true  | true  | true  | true  => "╬═"
+  true  | true  | true  | false => "╠═"
+  true  | true  | false | true  => "╩═"
+  true  | true  | false | false => "╚═"
+  true  | false | true  | true  => "╣ "
+  true  | false | false | true  => "╝ "
+  false | true  | true  | true  => "╦═"
+  false | true  | true  | false => "╔═"
+  false | false | true  | true  => "╗ "
+  false | _     | false | _     => "══"
+  _     | false | _     | false => "║ "
+}
+
+table pilgrim_glyph(facing: Direction) -> Str {
+  :north => "@▴"
+  :east  => "@▸"
+  :south => "@▾"
+  :west  => "◂@"
+}
+
+// A cell's two characters.
+pub type Cell = List<Run>
+
+pub fn color(rgb: Rgb) -> Color { :rgb(rgb.0, rgb.1, rgb.2) }
+
+pub fn style(ink: Rgb, background: Rgb, bold: Bool = false) -> Style {
+  Style { color: color(ink), background: color(background), bold }
+}
+
+fn blend(from: Rgb, to: Rgb, percent: Int) -> Rgb {
+  (mix(from.0, to.0, percent), mix(from.1, to.1, percent), mix(from.2, to.2, percent))
+}
+
+fn mix(from: Int, to: Int, percent: Int) -> u8 { u8(from + (to - from) * percent / 100) }
+
+fn cell_of(text: Str, style: Style) -> Cell {
+  text.char_list().map(char => Run { text: "{char}", style })
+}
+
+fn map_glyph(parchment: Parchment, age: Age, spot: Spot) -> Str {
+  terrain = parchment.terrain(age, spot)
+  if terrain is not :road { return glyph(terrain) }
+
+  joins = Direction.all.map(
+    direction => spot.next(direction) is some(next) and parchment.terrain(age, next) is :road
+  )
+  road_glyph(joins[0], joins[1], joins[2], joins[3])
+}
+
+// What she can't cross is shaded, so that the open ground stands out.
+fn wash(age: Age, terrain: Terrain) -> Rgb {
+  match terrain {
+    :shrine => gold
+    :river(_) => blend(paper(age), pigment(terrain), 12)
+    else => blend(paper(age), pigment(terrain), if terrain.bears_pilgrim() { 0 } else { 24 })
+  }
+}
+
+pub fn terrain_style(age: Age, terrain: Terrain) -> Style {
+  style(pigment(terrain), wash(age, terrain), bold: terrain is :shrine | :door(_) | :river(_))
+}
+
+fn beast_letter(age: Age) -> Text { age.beast.first_bytes(1).upper_ascii() }
+
+fn beast_cell(beast: Beast) -> Cell {
+  text = "{beast_letter(beast.age)}{if beast.is_crouched { "!" } else { " " }}"
+  cell_of(text, style(paper(beast.age), red, bold: true))
+}
+
+// Returns the cell as it lies on the desk.
+pub fn surface(page: Page, spot: Spot) -> Cell {
+  age = page.age_at(spot) else return cell_of("><", style(red, (0, 0, 0)))
+  if page.beasts.first_where(beast => beast.spot == spot and beast.age == age) is some(beast) {
+    return beast_cell(beast)
+  }
+
+  // She's drawn in the tint of the age that she stands on, which tells what can hunt her.
+  if spot == page.pilgrim {
+    return cell_of(
+      pilgrim_glyph(page.facing),
+      style(blend(paper(age), white, 20), black, bold: true),
+    )
+  }
+
+  terrain = page.parchment.terrain(age, spot)
+  cell_of(map_glyph(page.parchment, age, spot), terrain_style(age, terrain))
+}

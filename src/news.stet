@@ -1,0 +1,42 @@
+// Puts what a move did into words.
+import ./page { Page, Refusal, Report }
+
+pub fn after_move(before: Page, report: Report, page: Page) -> Text {
+  match page.outcome {
+    :arrived =>
+      "She kneels at the shrine, with {page.scrapes_left.with_noun("scrape", "scrapes")} to spare."
+    :torn => "The knife goes through. There's a hole in the page, and it's spoiled."
+    :caught => "The {(page.age_at(page.pilgrim) else panic("she's on the page")).beast} has her."
+    :walking => match report {
+      :refused(refusal) => refusal_text(refusal)
+      :used_door => "She steps through the door, and out of its twin."
+      :scraped => scrape_text(before, page)
+      :walked | :waited if page.ground(page.pilgrim) is some(:river(_)) =>
+        "The river has carried her as far as it's exposed."
+      :walked if page.ground(page.pilgrim) is some(:door(_)) =>
+        "This door is shut, since its twin isn't exposed."
+      :walked | :waited | :turned => ""
+    }
+  }
+}
+
+fn refusal_text(refusal: Refusal) -> Text {
+  match refusal {
+    :page_over => "This page is over."
+    :edge => "The parchment ends here."
+    :blocked(terrain) => "She can't cross the {terrain.noun()}. It may not always have been there."
+    :upstream => "The current is against her."
+    :beast_there => "She dares not touch the beast."
+    :no_scrapes_left => "Her knife is blunt: there are no scrapes left."
+  }
+}
+
+fn scrape_text(before: Page, page: Page) -> Text {
+  spot = before.ahead() else panic("she scraped a cell")
+  age = page.age_at(spot) else panic("the page isn't torn")
+  var text = "She uncovers the {age.title}' {page.parchment.terrain(age, spot).noun()}."
+  if page.has_awake_beast(spot) { text.add(" A {age.beast} wakes!") }
+  if page.pilgrim != before.pilgrim { text.add(" The river flows again, and takes her with it.") }
+  if age is :giants { text.add(" That's the last layer.") }
+  text
+}

@@ -1,0 +1,81 @@
+// Lays out the screen: a heading, the map with a margin beside it, and the news below.
+import extra/tui { Frame, Run, Style }
+import ./app { App }
+import ./grid
+import ./ink
+import ./page { Page }
+import ./parchment { Age, Terrain }
+
+const columns = 80
+const rows = 24
+const map_left = 1
+const map_top = 2
+const margin_left = map_left + 2 * grid.width + 2
+const news_row = map_top + grid.height + 1
+
+const leather: ink.Rgb = (46, 34, 26)
+const plain = ink.style((226, 210, 178), leather)
+const strong = ink.style((255, 222, 140), leather, bold: true)
+const quiet = ink.style((160, 140, 114), leather)
+
+const key_help = "arrows walk · Shift turn · Space scrape · . wait · q quit"
+
+// The game is centered in a larger terminal.
+pub fn draw(edit frame: Frame, app: App) {
+  if frame.columns < columns or frame.rows < rows {
+    frame.put(0, 0, "The map needs {columns} by {rows}.", Style {})
+    frame.put(0, 1, "This is {frame.columns} by {frame.rows}. q quits.", Style {})
+    return
+  }
+
+  var desk = Frame.new((columns, rows))
+  fill(edit desk)
+  desk.put(map_left, 0, "THE SCRAPED MAP", strong)
+  draw_map(edit desk, app)
+  draw_margin(edit desk, app.page)
+  for i, line in tui.wrap([Run { text: app.news, style: plain }], columns - 2 * map_left) {
+    desk.put_row(map_left, news_row + i, line)
+  }
+
+  desk.put(map_left, rows - 1, key_help, quiet)
+  fill(edit frame)
+  frame.put_frame((frame.columns - columns) / 2, (frame.rows - rows) / 2, desk)
+}
+
+fn fill(edit frame: Frame) {
+  blank = " ".repeat(frame.columns)
+  for row in 0..frame.rows { frame.put(0, row, blank, plain) }
+}
+
+fn draw_map(edit desk: Frame, app: App) {
+  for spot in grid.all_spots {
+    desk.put_row(map_left + 2 * spot.x, map_top + spot.y, ink.surface(app.page, spot))
+  }
+}
+
+const legend: List<(Terrain, Terrain)> = [
+  (:meadow, :lake),
+  (:orchard, :forest),
+  (:road, :crag),
+  (:river(:east), :wall),
+]
+
+fn draw_margin(edit desk: Frame, page: Page) {
+  desk.put(margin_left, map_top, "Scrapes left: {page.scrapes_left}", strong)
+  desk.put(margin_left, map_top + 1, "▮".repeat(page.scrapes_left), plain)
+
+  desk.put(margin_left, map_top + 10, "Passable", quiet)
+  desk.put(margin_left + 12, map_top + 10, "In her way", quiet)
+  for i, (open, closed) in legend {
+    draw_sample(edit desk, margin_left, map_top + 11 + i, :surveyors, open)
+    draw_sample(edit desk, margin_left + 12, map_top + 11 + i, :surveyors, closed)
+  }
+
+  draw_sample(edit desk, margin_left, map_top + 15, :surveyors, :door(page.pilgrim))
+  draw_sample(edit desk, margin_left, map_top + 16, :surveyors, :shrine)
+}
+
+fn draw_sample(edit desk: Frame, column: Int, row: Int, age: Age, terrain: Terrain) {
+  desk.put(column, row, ink.glyph(terrain), ink.terrain_style(age, terrain))
+  desk.put(column + 3, row, terrain.noun(), plain)
+}
