@@ -49,8 +49,13 @@ fn fill(edit frame: Frame) {
 
 fn draw_map(edit desk: Frame, app: App) {
   for spot in grid.all_spots {
-    desk.put_row(map_left + 2 * spot.x, map_top + spot.y, ink.surface(app.page, spot))
+    put_cell(edit desk, map_left + 2 * spot.x, map_top + spot.y, ink.surface(app.page, spot))
   }
+}
+
+// `put_row` would drop a blank second character, and the paper behind it.
+fn put_cell(edit desk: Frame, column: Int, row: Int, cell: ink.Cell) {
+  for i, run in cell { desk.put(column + i, row, run.text, run.style) }
 }
 
 const legend: List<(Terrain, Terrain)> = [

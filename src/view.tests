@@ -1,4 +1,5 @@
 // A Session runs the view with no terminal.
+import ./ink
 import ./sketch { sketch }
 
 const right = "\x1b[C"
@@ -34,4 +35,11 @@ test "a screen of any size shows the map, or says that it's too small" (columns:
   text = screen_after(lakeside(), "", (Int(columns), Int(rows)))
   expect text.contains("@▸") == (columns >= 80 and rows >= 24)
   expect screen_after(lakeside(), "", (79, 24)).contains("The map needs 80 by 24.")
+}
+
+test "a meadow's blank half is still paper" {
+  var frame = tui.Frame.new((80, 24))
+  screen.draw(edit frame, lakeside())
+  paper = ink.color(ink.paper(:surveyors))
+  expect frame.runs()[2].any(run => run.text == ". . " and run.style.background == paper)
 }
