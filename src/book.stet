@@ -1,19 +1,39 @@
-// Makes the pages of a book.
-import random
-import ./grid { Spot }
+// Makes the pages of a book, each around a route.
+import random { Rng }
+import ./guide
 import ./landscape { Landscape }
-import ./page { Page }
-import ./parchment { Age }
+import ./page { Move, Page }
+import ./route { Crossing, Route }
 
-// Nothing makes sure yet that this page can be won.
-pub fn make_page(seed: u32) -> Page {
+// A page as it begins, and moves that win it.
+pub data Puzzle { page: Page, solution: List<Move> }
+
+const crossings: List<Crossing> = [
+  Crossing { way: :orchard, age: :kings },
+  Crossing { way: :river, age: :monks },
+  Crossing { way: :door, age: :giants },
+  Crossing { way: :road, age: :kings },
+]
+
+const spare_scrapes = 5
+
+pub fn make_puzzle(seed: u32) -> Puzzle {
+  claim guide.wins(result.page, result.solution)
+
   var rng = random.new(seed)
-  var land = Landscape.new(edit rng)
-  (start, shrine) = (Spot { x: 1, y: 8 }, Spot { x: grid.width - 2, y: 8 })
-  for age in Age.all {
-    land.cover(age, [start], :meadow)
-    land.cover(age, [shrine], :shrine)
+  loop {
+    if draft(edit rng) is some(puzzle) and guide.wins(puzzle.page, puzzle.solution) {
+      return puzzle
+    }
   }
+}
 
-  Page.new(land.parchment, land.wear, [], start, 30)
+// Returns none if this draft came out badly.
+fn draft(edit rng: Rng) -> Puzzle? {
+  var land = Landscape.new(edit rng)
+  planned = try route.lay(edit rng, edit land, crossings)
+  scrapes = planned.scrapes()
+  start = planned.footholds[0].spot
+  page = Page.new(land.parchment, land.wear, [], start, scrapes.size + spare_scrapes)
+  Puzzle { page, solution: try guide.find_moves(page, scrapes) }
 }

@@ -70,6 +70,11 @@ pub fn Landscape.cover(edit self, age: Age, spots: [Spot], terrain: Terrain) {
   for spot in spots { @parchment.draw(age, spot, terrain) }
 }
 
+// Puts back the lake, forest or crag that was first drawn there.
+pub fn Landscape.overgrow(edit self, age: Age, spot: Spot) {
+  @parchment.draw(age, spot, @wilds.terrain(age, spot))
+}
+
 pub fn Landscape.wear_down(edit self, spots: [Spot], depth: Depth) {
   for spot in spots { @wear.set(spot, depth) }
 }

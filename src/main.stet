@@ -39,7 +39,7 @@ fn run_on_screen(edit app: App) -> ui.Ending {
 fn main() -> u8 {
   options = cli.read<Options>("scraped-map") catch e { return cli.report(e) }
   seed = options.seed else u32(Random.below(new_seed_count))
-  var app = App.new(book.make_page(seed))
+  var app = App.new(book.make_puzzle(seed).page)
   ending = run_on_screen(edit app) catch e {
     return io.report(1, "scraped-map: can't use the terminal: {e}")
   }

@@ -1,0 +1,25 @@
+import ./guide
+import ./page { Page }
+
+test "each way across each older age can be followed to the shrine" (seed: u32) {
+  crossing = Crossing { way: each(Way.all), age: each(Age.kings, Age.monks, Age.giants) }
+  var rng = random.new(seed)
+  var land = Landscape.new(edit rng)
+  route = lay(edit rng, edit land, [crossing]) else panic("any line has room for one crossing")
+  expect route.footholds.any(hold => hold.age == crossing.age and hold.worn < Int(hold.age))
+
+  for hold in route.footholds {
+    expect land.wear.at(hold.spot) == hold.worn
+    expect Age.all.find_where(age => land.parchment.terrain(age, hold.spot).bears_pilgrim())
+      == Int(hold.age)
+  }
+
+  page = Page.new(land.parchment, land.wear, [], route.footholds[0].spot, route.scrapes().size)
+  expect guide.find_moves(page, route.scrapes()) is not none
+}
+
+test "a line with no room for the crossings is refused" {
+  var rng = random.new(1)
+  var land = Landscape.new(edit rng)
+  expect lay(edit rng, edit land, List.filled(12, Crossing { way: :river, age: :kings })) is none
+}
