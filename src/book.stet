@@ -4,6 +4,7 @@ import ./guide
 import ./landscape { Landscape }
 import ./page { Move, Page }
 import ./route { Crossing, Route }
+import ./shortcuts
 
 // A page as it begins, and moves that win it.
 pub data Puzzle { page: Page, solution: List<Move> }
@@ -32,8 +33,9 @@ pub fn make_puzzle(seed: u32) -> Puzzle {
 fn draft(edit rng: Rng) -> Puzzle? {
   var land = Landscape.new(edit rng)
   planned = try route.lay(edit rng, edit land, crossings)
+  if not shortcuts.close(edit rng, edit land, planned) { return none }
+
   scrapes = planned.scrapes()
-  start = planned.footholds[0].spot
-  page = Page.new(land.parchment, land.wear, [], start, scrapes.size + spare_scrapes)
+  page = Page.new(land.parchment, land.wear, [], planned.start(), scrapes.size + spare_scrapes)
   Puzzle { page, solution: try guide.find_moves(page, scrapes) }
 }

@@ -21,6 +21,8 @@ pub data Foothold { spot: Spot, age: Age, terrain: Terrain, worn: Depth = 0 }
 // From her start to the shrine.
 pub data Route { footholds: List<Foothold> }
 
+pub fn Route.start(self) -> Spot { @footholds[0].spot }
+
 // Returns the cell of each scrape that the route needs, in order.
 pub fn Route.scrapes(self) -> List<Spot> {
   @footholds.flat_map(hold => List.filled(Int(hold.age) - hold.worn, hold.spot))

@@ -14,7 +14,7 @@ test "each way across each older age can be followed to the shrine" (seed: u32) 
       == Int(hold.age)
   }
 
-  page = Page.new(land.parchment, land.wear, [], route.footholds[0].spot, route.scrapes().size)
+  page = Page.new(land.parchment, land.wear, [], route.start(), route.scrapes().size)
   expect guide.find_moves(page, route.scrapes()) is not none
 }
 
