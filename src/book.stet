@@ -1,8 +1,10 @@
 // Makes the pages of a book, each around a route.
 import random { Rng }
+import ./grid
 import ./guide
 import ./landscape { Landscape }
-import ./page { Move, Page }
+import ./page { Beast, Move, Page }
+import ./parchment { Age }
 import ./route { Crossing, Route }
 import ./shortcuts
 
@@ -14,9 +16,11 @@ const crossings: List<Crossing> = [
   Crossing { way: :river, age: :monks },
   Crossing { way: :door, age: :giants },
   Crossing { way: :road, age: :kings },
+  Crossing { way: :den, age: :monks },
 ]
 
 const spare_scrapes = 5
+const sleepers = 3
 
 pub fn make_puzzle(seed: u32) -> Puzzle {
   claim guide.wins(result.page, result.solution)
@@ -36,6 +40,18 @@ fn draft(edit rng: Rng) -> Puzzle? {
   if not shortcuts.close(edit rng, edit land, planned) { return none }
 
   scrapes = planned.scrapes()
-  page = Page.new(land.parchment, land.wear, [], planned.start(), scrapes.size + spare_scrapes)
+  beasts = planned.beasts() + rng.sample(beds_beside(land, planned), sleepers)
+  page = Page.new(land.parchment, land.wear, beasts, planned.start(), scrapes.size + spare_scrapes)
   Puzzle { page, solution: try guide.find_moves(page, scrapes) }
+}
+
+// Returns each place where a beast could sleep under ground that a player might try by mistake.
+fn beds_beside(land: Landscape, planned: Route) -> List<Beast> {
+  grid.all_spots.filter_map(spot => {
+    distance = try planned.footholds.map(hold => hold.spot.distance(spot)).min()
+    showing_or_below = Age.all[land.wear.at(spot)..]
+    age = try showing_or_below.first_where(age => land.parchment.terrain(age, spot).bears_pilgrim())
+    is_bed = Int(age) > land.wear.at(spot) and land.parchment.terrain(age, spot).bears_beast()
+    if is_bed and 1 <= distance <= 3 { Beast { age, spot } } else { none }
+  })
 }

@@ -3,7 +3,7 @@
 import random { Rng }
 import ./grid { Spot }
 import ./landscape { Landscape, blob, wander }
-import ./page { Depth }
+import ./page { Beast, Depth }
 import ./parchment { Age, Terrain }
 
 pub table Way | length: Int {
@@ -11,12 +11,20 @@ pub table Way | length: Int {
   orchard     | 3
   river       | 9
   door        | 8
+  lair        | 5
+  den         | 6
 }
 
 pub data Crossing { way: Way, age: Age }
 
 // A cell that she stands on. `worn` layers are gone from it when the page begins.
-pub data Foothold { spot: Spot, age: Age, terrain: Terrain, worn: Depth = 0 }
+pub data Foothold {
+  spot: Spot,
+  age: Age,
+  terrain: Terrain,
+  worn: Depth = 0,
+  has_beast: Bool = false,
+}
 
 // From her start to the shrine.
 pub data Route { footholds: List<Foothold> }
@@ -26,6 +34,10 @@ pub fn Route.start(self) -> Spot { @footholds[0].spot }
 // Returns the cell of each scrape that the route needs, in order.
 pub fn Route.scrapes(self) -> List<Spot> {
   @footholds.flat_map(hold => List.filled(Int(hold.age) - hold.worn, hold.spot))
+}
+
+pub fn Route.beasts(self) -> List<Beast> {
+  @footholds.filter(hold => hold.has_beast).map(hold => Beast { age: hold.age, spot: hold.spot })
 }
 
 const min_meadow_length = 2
@@ -85,6 +97,8 @@ fn draw_crossing(
     :orchard => draw_orchard(edit rng, edit land, crossing.age, cells)
     :river => draw_river(edit rng, edit land, crossing.age, line)
     :door => draw_door(edit land, crossing.age, cells[0], cells[cells.size - 1])
+    :lair => draw_lair(edit rng, edit land, crossing.age, cells)
+    :den => draw_den(edit rng, edit land, crossing.age, cells)
   }
 }
 
@@ -136,4 +150,33 @@ fn draw_door(edit land: Landscape, age: Age, door: Spot, twin: Spot) -> List<Foo
     Foothold { spot: door, age, terrain: :door(twin) },
     Foothold { spot: twin, age, terrain: :door(door), worn: Depth(Int(age)) },
   ]
+}
+
+// An exposed clearing, with a beast awake in it and room to lure it aside.
+fn draw_lair(edit rng: Rng, edit land: Landscape, age: Age, cells: [Spot]) -> List<Foothold> {
+  middle = cells[cells.size / 2]
+  draw_clearing(edit rng, edit land, age, middle)
+  cells.map(spot => Foothold {
+    spot,
+    age,
+    terrain: :meadow,
+    worn: Depth(Int(age)),
+    has_beast: spot == middle,
+  })
+}
+
+// The way out of this clearing has a beast asleep under it. She has to wake it, and slip past.
+fn draw_den(edit rng: Rng, edit land: Landscape, age: Age, cells: [Spot]) -> List<Foothold> {
+  draw_clearing(edit rng, edit land, age, cells[cells.size - 4])
+  cells.map(spot => {
+    has_beast = spot == cells[cells.size - 1]
+    worn = Depth(if has_beast { Int(age) - 1 } else { Int(age) })
+    Foothold { spot, age, terrain: :meadow, worn, has_beast }
+  })
+}
+
+fn draw_clearing(edit rng: Rng, edit land: Landscape, age: Age, center: Spot) {
+  clearing = blob(edit rng, center, 2)
+  land.cover(age, clearing, :meadow)
+  land.wear_down(clearing, Depth(Int(age)))
 }

@@ -6,7 +6,10 @@ test "each way across each older age can be followed to the shrine" (seed: u32) 
   var rng = random.new(seed)
   var land = Landscape.new(edit rng)
   route = lay(edit rng, edit land, [crossing]) else panic("any line has room for one crossing")
-  expect route.footholds.any(hold => hold.age == crossing.age and hold.worn < Int(hold.age))
+  expect route.footholds.any(
+    hold => hold.age == crossing.age and (hold.worn < Int(hold.age) or hold.has_beast)
+  )
+  expect route.beasts().size == if crossing.way is :lair | :den { 1 } else { 0 }
 
   for hold in route.footholds {
     expect land.wear.at(hold.spot) == hold.worn
