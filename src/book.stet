@@ -1,47 +1,42 @@
 // Makes the pages of a book, each around a route.
 import random { Rng }
+import ./chapters { Chapter, PageNumber, chapter }
 import ./grid
 import ./guide
 import ./landscape { Landscape }
 import ./page { Beast, Move, Page }
 import ./parchment { Age }
-import ./route { Crossing, Route }
+import ./route { Route }
 import ./shortcuts
 
 // A page as it begins, and moves that win it.
 pub data Puzzle { page: Page, solution: List<Move> }
 
-const crossings: List<Crossing> = [
-  Crossing { way: :orchard, age: :kings },
-  Crossing { way: :river, age: :monks },
-  Crossing { way: :door, age: :giants },
-  Crossing { way: :road, age: :kings },
-  Crossing { way: :den, age: :monks },
-]
-
-const spare_scrapes = 5
-const sleepers = 3
-
-pub fn make_puzzle(seed: u32) -> Puzzle {
+pub fn make_puzzle(seed: u32, number: PageNumber) -> Puzzle {
   claim guide.wins(result.page, result.solution)
 
-  var rng = random.new(seed)
+  var rng = random.stream(seed, number)
   loop {
-    if draft(edit rng) is some(puzzle) and guide.wins(puzzle.page, puzzle.solution) {
+    if draft(edit rng, chapter(number)) is some(puzzle)
+        and guide.wins(puzzle.page, puzzle.solution) {
       return puzzle
     }
   }
 }
 
 // Returns none if this draft came out badly.
-fn draft(edit rng: Rng) -> Puzzle? {
+fn draft(edit rng: Rng, plan: Chapter) -> Puzzle? {
+  var crossings = copy plan.crossings
+  rng.shuffle(edit crossings)
+
   var land = Landscape.new(edit rng)
   planned = try route.lay(edit rng, edit land, crossings)
   if not shortcuts.close(edit rng, edit land, planned) { return none }
 
   scrapes = planned.scrapes()
-  beasts = planned.beasts() + rng.sample(beds_beside(land, planned), sleepers)
-  page = Page.new(land.parchment, land.wear, beasts, planned.start(), scrapes.size + spare_scrapes)
+  beasts = planned.beasts() + rng.sample(beds_beside(land, planned), plan.sleepers)
+  allowance = scrapes.size + plan.spare_scrapes
+  page = Page.new(land.parchment, land.wear, beasts, planned.start(), allowance)
   Puzzle { page, solution: try guide.find_moves(page, scrapes) }
 }
 

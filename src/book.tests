@@ -1,19 +1,34 @@
-test "a page is won by its solution, with no move refused" (seed: u32) {
-  puzzle = make_puzzle(seed)
+test "a page is won by its solution, with no move refused" (seed: u32, number: PageNumber) {
+  puzzle = make_puzzle(seed, number)
   var page = copy puzzle.page
   for move in puzzle.solution { expect page.play(move) is not :refused(_) }
   expect page.outcome == :arrived
 }
 
 test "a seed always gives the same page, and another seed gives another" {
-  expect make_puzzle(7) == make_puzzle(7)
-  expect make_puzzle(7).page.parchment != make_puzzle(8).page.parchment
+  expect make_puzzle(7, 1) == make_puzzle(7, 1)
+  expect make_puzzle(7, 1).page.parchment != make_puzzle(8, 1).page.parchment
 }
 
-test "each beast has a cell of its own, away from her start" (seed: u32) {
-  page = make_puzzle(seed).page
-  expect page.beasts.size >= 1
+test "each beast has a cell of its own, away from her start" (seed: u32, number: PageNumber) {
+  page = make_puzzle(seed, number).page
+  expect (page.beasts.size >= 1) == (number >= 4)
   for beast in page.beasts {
     expect page.beasts.count(other => other.spot == beast.spot) == 1 and beast.spot != page.pilgrim
   }
+}
+
+test "a solution spends all but the spare scrapes, across several ages" (
+  seed: u32,
+  number: PageNumber,
+) {
+  puzzle = make_puzzle(seed, number)
+  var page = copy puzzle.page, ages = Set<Age?>()
+  for move in puzzle.solution {
+    _ = page.play(move)
+    ages.add(page.age_at(page.pilgrim))
+  }
+
+  expect page.scrapes_left == chapter(number).spare_scrapes
+  expect page.scrapes_left < puzzle.page.scrapes_left and ages.size >= 3
 }

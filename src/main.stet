@@ -7,15 +7,16 @@ import screen_io { ScreenIo }
 import terminal
 import extra/term_ui as ui
 import ./app { App }
-import ./book
+import ./chapters { PageNumber }
 import ./view
 
 // Walk a map drawn over three older maps, scraping it away to use what lies beneath.
 data Options {
-  seed: u32?,  // draw the same book as before, and not a new one
+  seed: u32?,            // draw the same book as before, and not a new one
+  page: PageNumber = 1,  // begin at this page
 }
 
-Options is cli.Cli { seed as "--seed N" }
+Options is cli.Cli { seed as "--seed N", page as "--page N" }
 
 // How long the program has to finish after a signal such as SIGTERM.
 const time_to_stop = 5s
@@ -39,7 +40,7 @@ fn run_on_screen(edit app: App) -> ui.Ending {
 fn main() -> u8 {
   options = cli.read<Options>("scraped-map") catch e { return cli.report(e) }
   seed = options.seed else u32(Random.below(new_seed_count))
-  var app = App.new(book.make_puzzle(seed).page)
+  var app = App.open(seed, options.page)
   ending = run_on_screen(edit app) catch e {
     return io.report(1, "scraped-map: can't use the terminal: {e}")
   }

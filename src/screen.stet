@@ -1,6 +1,7 @@
 // Lays out the screen: a heading, the map with a margin beside it, and the news below.
 import extra/tui { Frame, Run, Style }
 import ./app { App }
+import ./chapters { chapter, page_count }
 import ./grid
 import ./ink
 import ./page { Page }
@@ -18,8 +19,6 @@ const plain = ink.style((226, 210, 178), leather)
 const strong = ink.style((255, 222, 140), leather, bold: true)
 const quiet = ink.style((160, 140, 114), leather)
 
-const key_help = "arrows walk · Shift turn · Space scrape · . wait · q quit"
-
 // The game is centered in a larger terminal.
 pub fn draw(edit frame: Frame, app: App) {
   if frame.columns < columns or frame.rows < rows {
@@ -30,14 +29,14 @@ pub fn draw(edit frame: Frame, app: App) {
 
   var desk = Frame.new((columns, rows))
   fill(edit desk)
-  desk.put(map_left, 0, "THE SCRAPED MAP", strong)
+  draw_heading(edit desk, app)
   draw_map(edit desk, app)
   draw_margin(edit desk, app.page)
   for i, line in tui.wrap([Run { text: app.news, style: plain }], columns - 2 * map_left) {
     desk.put_row(map_left, news_row + i, line)
   }
 
-  desk.put(map_left, rows - 1, key_help, quiet)
+  desk.put(map_left, rows - 1, key_help(app), quiet)
   fill(edit frame)
   frame.put_frame((frame.columns - columns) / 2, (frame.rows - rows) / 2, desk)
 }
@@ -45,6 +44,22 @@ pub fn draw(edit frame: Frame, app: App) {
 fn fill(edit frame: Frame) {
   blank = " ".repeat(frame.columns)
   for row in 0..frame.rows { frame.put(0, row, blank, plain) }
+}
+
+fn draw_heading(edit desk: Frame, app: App) {
+  desk.put(map_left, 0, "THE SCRAPED MAP", strong)
+  desk.append("  {chapter(app.number).title}, page {app.number} of {page_count}", plain)
+  desk.put(margin_left, 0, "seed {app.seed}", quiet)
+}
+
+fn key_help(app: App) -> Str {
+  match app.page.outcome {
+    :walking => "arrows walk · Shift turn · Space scrape · . wait · q quit"
+    :arrived if app.is_book_finished() =>
+      "She steps off the last leaf, and goes home. THE END · q quit"
+    :arrived => "Enter turn the page · q quit"
+    :torn | :caught => "q quit"
+  }
 }
 
 fn draw_map(edit desk: Frame, app: App) {

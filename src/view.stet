@@ -27,6 +27,7 @@ pub fn show(edit app: App) {
 
   if ui.is_pressed(:char(' ')) { app.play(:scrape) }
   if ui.is_pressed(:char('.')) { app.play(:wait) }
+  if ui.is_pressed(:enter) { app.turn_page() }
   if ui.is_pressed(:char('q')) { ui.quit() }
 }
 

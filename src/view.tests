@@ -1,11 +1,15 @@
 // A Session runs the view with no terminal.
+import ./book { Puzzle }
+import ./chapters { PageNumber }
 import ./ink
 import ./sketch { sketch }
 
 const right = "\x1b[C"
 const shift_down = "\x1b[1;2B"
 
-fn lakeside() -> App { App.new(sketch(["...~.+", "^^^o"], allowance: 5)) }
+fn lakeside(number: PageNumber = 1) -> App {
+  App.new(42, number, Puzzle { page: sketch(["...~.+", "^^^o"], allowance: 5), solution: [] })
+}
 
 // Returns the text on the screen after these keys are typed.
 fn screen_after(take app: App, keys: Str, size: (Int, Int) = (80, 24)) -> Text {
@@ -42,4 +46,14 @@ test "a meadow's blank half is still paper" {
   screen.draw(edit frame, lakeside())
   paper = ink.color(ink.paper(:surveyors))
   expect frame.runs()[2].any(run => run.text == ". . " and run.style.background == paper)
+}
+
+test "Enter turns the page, but only once it's won" {
+  expect screen_after(lakeside(), "dd\r").contains("The Lost Orchard, page 1 of 7")
+  expect screen_after(lakeside(), "dd ddd\r").contains("The Buried River, page 2 of 7")
+}
+
+test "the last page ends the book" {
+  text = screen_after(lakeside(7), "dd ddd\rd")
+  expect text.contains("THE END") and text.contains("She kneels at the shrine")
 }
