@@ -1,3 +1,5 @@
+import ./traces
+
 test "a page is won by its solution, with no move refused" (seed: u32, number: PageNumber) {
   puzzle = make_puzzle(seed, number)
   var page = copy puzzle.page
@@ -31,4 +33,18 @@ test "a solution spends all but the spare scrapes, across several ages" (
 
   expect page.scrapes_left == chapter(number).spare_scrapes
   expect page.scrapes_left < puzzle.page.scrapes_left and ages.size >= 3
+}
+
+test "all the ground that a solution uses shows from the start" (seed: u32, number: PageNumber) {
+  puzzle = make_puzzle(seed, number)
+  var page = copy puzzle.page
+  for move in puzzle.solution {
+    _ = page.play(move)
+    age = page.age_at(page.pilgrim) else panic("she's in a hole")
+    expect traces.reading(puzzle.page, age, page.pilgrim) is :faint(_) | :exposed(_)
+  }
+
+  for spot in grid.all_spots.filter(spot => page.wear.at(spot) != puzzle.page.wear.at(spot)) {
+    expect page.age_at(spot) is some(age) and traces.reading(puzzle.page, age, spot) is :faint(_)
+  }
 }

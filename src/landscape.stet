@@ -20,7 +20,11 @@ const worn_patches = 4
 pub fn Landscape.new(edit rng: Rng) -> Landscape {
   wilds = draw_wilds(edit rng)
   var land = Landscape { parchment: wilds, wear: Grid.filled<Depth>(0), wilds }
-  for age in Age.all { land.settle(edit rng, age) }
+  for age in Age.all {
+    land.settle(edit rng, age)
+    land.vary_ink(edit rng, age)
+  }
+
   for _ in 0..worn_patches { land.wear_patch(edit rng) }
   land
 }
@@ -55,6 +59,15 @@ fn Landscape.settle(edit self, edit rng: Rng, age: Age) {
   if cell != gate {
     @draw_prison(age, cell)
     @draw_door(age, cell, gate)
+  }
+}
+
+// Roads, rivers and doors were mostly drawn with a full pen, and the ground between them less
+// often.
+fn Landscape.vary_ink(edit self, edit rng: Rng, age: Age) {
+  for spot in grid.all_spots {
+    chance = if @parchment.terrain(age, spot).is_landmark() { 0.9 } else { 0.55 }
+    if rng.chance(chance) { @parchment.ink_heavily(age, spot) }
   }
 }
 

@@ -41,16 +41,24 @@ pub table Terrain.bears_pilgrim(self) -> Bool {
   :lake or :forest or :crag or :wall                               => false
 }
 
+pub fn Terrain.is_landmark(self) -> Bool { self is :road | :river(_) | :door(_) }
+
 pub fn Terrain.bears_beast(self) -> Bool { self is :meadow | :orchard | :road }
 
-pub type Parchment { maps: [Grid<Terrain>; age_count] }
+pub type Parchment { maps: [Grid<Terrain>; age_count], heavy_ink: [Grid<Bool>; age_count] }
 
 pub fn Parchment.filled(terrain: Terrain) -> Parchment {
-  Parchment { maps: [Grid.filled(terrain); age_count] }
+  Parchment { maps: [Grid.filled(terrain); age_count], heavy_ink: [Grid.filled(false); age_count] }
 }
 
 pub fn Parchment.terrain(self, age: Age, spot: Spot) -> Terrain { @maps[Int(age)].at(spot) }
 
 pub fn Parchment.draw(edit self, age: Age, spot: Spot, terrain: Terrain) {
   @maps[Int(age)].set(spot, terrain)
+}
+
+pub fn Parchment.has_heavy_ink(self, age: Age, spot: Spot) -> Bool { @heavy_ink[Int(age)].at(spot) }
+
+pub fn Parchment.ink_heavily(edit self, age: Age, spot: Spot) {
+  @heavy_ink[Int(age)].set(spot, true)
 }

@@ -77,10 +77,12 @@ fn share_out(edit rng: Rng, cells: Int, meadows: Int) -> List<Int>? {
   lengths
 }
 
-// Every layer that she has to scrape off is one that she couldn't have crossed.
+// Every layer that she has to scrape off is one that she couldn't have crossed, and the one that
+// she needs shows through them.
 fn draw_foothold(edit land: Landscape, hold: Foothold) {
   for age in Age.all[..Int(hold.age)] { land.overgrow(age, hold.spot) }
   land.cover(hold.age, [hold.spot], hold.terrain)
+  land.parchment.ink_heavily(hold.age, hold.spot)
   land.wear_down([hold.spot], hold.worn)
 }
 

@@ -33,7 +33,7 @@ fn how_well_it_closes(land: Landscape, step: Step) -> Int {
   })
 
   is_covered = land.wear.at(step.spot) < Int(step.age)
-  is_landmark = land.parchment.terrain(step.age, step.spot) is :road | :river(_) | :door(_)
+  is_landmark = land.parchment.terrain(step.age, step.spot).is_landmark()
   closed_sides + (if is_covered { 1 } else { 0 }) - (if is_landmark { 3 } else { 0 })
 }
 

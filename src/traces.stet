@@ -1,0 +1,32 @@
+// What the player can make out of the maps that are still covered.
+import ./grid { Spot }
+import ./page { Beast, Page }
+import ./parchment { Age, Terrain }
+
+pub type Reading = scraped_away | illegible | faint(Terrain) | exposed(Terrain)
+
+// All ink shows through one layer, and heavy ink through any number.
+pub fn reading(page: Page, age: Age, spot: Spot) -> Reading {
+  // A trace never lies: it's what she would find by scraping down to it.
+  claim if result is :faint(terrain) | :exposed(terrain) {
+    terrain == page.parchment.terrain(age, spot)
+  }
+
+  claim (result is :exposed(_)) == (page.age_at(spot) == age)
+  claim if page.wear.at(spot) + 1 == Int(age) { result is :faint(_) }
+
+  layers_over = Int(age) - page.wear.at(spot)
+  terrain = page.parchment.terrain(age, spot)
+  match layers_over {
+    0 => :exposed(terrain)
+    _ if layers_over < 0 => :scraped_away
+    _ if layers_over == 1 or page.parchment.has_heavy_ink(age, spot) => :faint(terrain)
+    else => :illegible
+  }
+}
+
+// A sleeping beast shows wherever the ground that it lies on does, so it never takes her unawares.
+pub fn sleeper(page: Page, age: Age, spot: Spot) -> Beast? {
+  if reading(page, age, spot) is not :faint(_) { return none }
+  page.beasts.first_where(beast => beast.spot == spot and beast.age == age)
+}
