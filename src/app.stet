@@ -3,12 +3,15 @@ import ./book { Puzzle }
 import ./chapters { PageNumber, chapter, page_count }
 import ./news
 import ./page { Move, Page }
+import ./parchment { Age }
 
 pub type App {
   pub readonly seed: u32,
   pub readonly number: PageNumber,
   pub readonly page: Page,
   pub readonly news: Text,
+  // The age whose map is held to the light, if any.
+  pub readonly studied: Age? = none,
 }
 
 pub fn App.open(seed: u32, number: PageNumber) -> App {
@@ -24,6 +27,14 @@ pub fn App.play(edit self, move: Move) {
   report = @page.play(move)
   if report != :refused(:page_over) { @news = news.after_move(before, report, @page) }
 }
+
+// Asking for the age that's already held to the light lays the page down again.
+pub fn App.study(edit self, age: Age?) {
+  @studied = if age == @studied { none } else { age }
+}
+
+// Goes through the three older ages, and then lays the page down.
+pub fn App.study_next(edit self) { @studied = Age.all.get(Int(@studied else :surveyors) + 1) }
 
 pub fn App.is_book_finished(self) -> Bool { @page.outcome is :arrived and @number == page_count }
 

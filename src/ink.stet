@@ -3,6 +3,7 @@ import extra/tui { Color, Run, Style }
 import ./grid { Direction, Spot }
 import ./page { Beast, Page }
 import ./parchment { Age, Parchment, Terrain }
+import ./traces
 
 pub type Rgb = (u8, u8, u8)
 
@@ -16,6 +17,14 @@ pub table paper(age: Age) -> Rgb {
   :kings     => (240, 186, 140)
   :monks     => (168, 210, 170)
   :giants    => (196, 176, 224)
+}
+
+// The color of an age's ink where it shows through a newer map.
+table stain(age: Age) -> Rgb {
+  :surveyors => black
+  :kings     => (204, 90, 10)
+  :monks     => (0, 130, 70)
+  :giants    => (120, 60, 190)
 }
 
 table pigment(terrain: Terrain) -> Rgb {
@@ -86,14 +95,29 @@ fn cell_of(text: Str, style: Style) -> Cell {
   text.char_list().map(char => Run { text: "{char}", style })
 }
 
-fn map_glyph(parchment: Parchment, age: Age, spot: Spot) -> Str {
+fn map_glyph(parchment: Parchment, age: Age, spot: Spot) -> Text {
   terrain = parchment.terrain(age, spot)
+  if terrain is :door(twin) { return "∩{door_number(parchment, age, spot, twin)}" }
   if terrain is not :road { return glyph(terrain) }
 
   joins = Direction.all.map(
     direction => spot.next(direction) is some(next) and parchment.terrain(age, next) is :road
   )
   road_glyph(joins[0], joins[1], joins[2], joins[3])
+}
+
+// The two ends of a door share a number. A map's doors are counted in reading order.
+fn door_number(parchment: Parchment, age: Age, end: Spot, other_end: Spot) -> Int {
+  var first_ends = Set<(Int, Int)>()
+  for spot in grid.all_spots {
+    if parchment.terrain(age, spot) is :door(twin) { first_ends.add(first_end(spot, twin)) }
+  }
+
+  first_ends.count(place => place <= first_end(end, other_end))
+}
+
+fn first_end(a: Spot, b: Spot) -> (Int, Int) {
+  if (a.y, a.x) < (b.y, b.x) { (a.y, a.x) } else { (b.y, b.x) }
 }
 
 // What she can't cross is shaded, so that the open ground stands out.
@@ -111,26 +135,78 @@ pub fn terrain_style(age: Age, terrain: Terrain) -> Style {
 
 fn beast_letter(age: Age) -> Text { age.beast.first_bytes(1).upper_ascii() }
 
+pub fn sleeper_glyph(age: Age) -> Text { "{age.beast.first_bytes(1)}z" }
+
 fn beast_cell(beast: Beast) -> Cell {
   text = "{beast_letter(beast.age)}{if beast.is_crouched { "!" } else { " " }}"
   cell_of(text, style(paper(beast.age), red, bold: true))
 }
 
-// Returns the cell as it lies on the desk.
-pub fn surface(page: Page, spot: Spot) -> Cell {
+// Returns the pilgrim or the waking beast on this cell, or the hole that it has become.
+fn figure(page: Page, spot: Spot) -> Cell? {
   age = page.age_at(spot) else return cell_of("><", style(red, (0, 0, 0)))
   if page.beasts.first_where(beast => beast.spot == spot and beast.age == age) is some(beast) {
     return beast_cell(beast)
   }
 
+  if spot != page.pilgrim { return none }
+
   // She's drawn in the tint of the age that she stands on, which tells what can hunt her.
-  if spot == page.pilgrim {
-    return cell_of(
-      pilgrim_glyph(page.facing),
-      style(blend(paper(age), white, 20), black, bold: true),
-    )
+  cell_of(pilgrim_glyph(page.facing), style(paper(age), black, bold: true))
+}
+
+// Returns the cell as it lies on the desk. Its second character may be a trace from below.
+pub fn surface(page: Page, spot: Spot) -> Cell {
+  if figure(page, spot) is some(cell) { return cell }
+
+  age = page.age_at(spot) else panic("a hole has a figure")
+  terrain = page.parchment.terrain(age, spot)
+  var cell = cell_of(map_glyph(page.parchment, age, spot), terrain_style(age, terrain))
+  if not terrain.is_landmark()
+      and terrain is not :shrine
+      and trace_below(page, spot) is some((older, mark)) {
+    background = wash(age, terrain)
+    cell[1] = Run { text: "{mark}", style: style(blend(background, stain(older), 65), background) }
   }
 
-  terrain = page.parchment.terrain(age, spot)
-  cell_of(map_glyph(page.parchment, age, spot), terrain_style(age, terrain))
+  cell
+}
+
+// Marks from every age would bury the surface. So it shows what's worth scraping for in the next
+// map down, and only doors and sleepers from further below.
+fn trace_below(page: Page, spot: Spot) -> (Age, Char)? {
+  for age in Age.all {
+    :faint(terrain) = traces.reading(page, age, spot) else continue
+    if traces.sleeper(page, age, spot) is not none { return (age, age.beast.char_list()[0]) }
+    is_next = Int(age) == page.wear.at(spot) + 1
+    if terrain is :door(_) or (is_next and terrain is :road | :river(_) | :orchard) {
+      return (age, map_glyph(page.parchment, age, spot).char_list()[0])
+    }
+  }
+
+  none
+}
+
+// Returns the cell as it looks when the page is held to the light, to study one age's map. The
+// shading is still the surface's, so the player can see where the two maps' open ground meets.
+pub fn against_light(page: Page, age: Age, spot: Spot) -> Cell {
+  if figure(page, spot) is some(cell) { return cell }
+
+  ground = page.ground(spot) else panic("a hole has a figure")
+  if ground is :shrine { return surface(page, spot) }
+
+  background = blend(paper(age), white, if ground.bears_pilgrim() { 75 } else { 10 })
+  if traces.sleeper(page, age, spot) is not none {
+    return cell_of(sleeper_glyph(age), style(red, background, bold: true))
+  }
+
+  match traces.reading(page, age, spot) {
+    :scraped_away => cell_of("××", style(blend(background, black, 25), background))
+    :illegible => cell_of("  ", style(black, background))
+    :faint(terrain) | :exposed(terrain) => {
+      is_open = terrain.bears_pilgrim()
+      ink = blend(background, pigment(terrain), if is_open { 100 } else { 35 })
+      cell_of(map_glyph(page.parchment, age, spot), style(ink, background, bold: is_open))
+    }
+  }
 }

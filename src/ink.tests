@@ -26,3 +26,25 @@ test "a beast shows when it's about to spring" {
   expect row(page, 0, 3) == "@▸. H "
   expect row(after(page, "z"), 0, 3) == "@▸. H!"
 }
+
+test "a road, river, door, orchard or sleeper shows through the surface" {
+  expect row(sketch([".~~~~~", "^=>oB#"]), 0, 6) == "@▸≈═≈→≈°≈l≈≈"
+  expect row(sketch([".~", "^#", "^="]), 0, 2) == "@▸≈≈"
+}
+
+test "against the light, a map shows where it's legible and hasn't been scraped away" {
+  page = sketch([".~~~~", "", "^ooBo"], worn: "00113")
+  cells = List.filled_by(5, x => against_light(page, :monks, at(x, 0)))
+  expect cells.flat_map(cell => cell.map(run => run.text)).join("") == "@▸  ° bz××"
+}
+
+test "the two ends of a door have the same number, and other doors don't" {
+  var parchment = Parchment.filled(:meadow)
+  for (one, other) in [(at(1, 0), at(5, 5)), (at(2, 2), at(3, 0))] {
+    parchment.draw(:kings, one, :door(other))
+    parchment.draw(:kings, other, :door(one))
+  }
+
+  ends = [at(1, 0), at(5, 5), at(2, 2), at(3, 0)]
+  expect ends.map(spot => map_glyph(parchment, :kings, spot)) == ["∩1", "∩1", "∩2", "∩2"]
+}

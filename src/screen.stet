@@ -2,10 +2,11 @@
 import extra/tui { Frame, Run, Style }
 import ./app { App }
 import ./chapters { chapter, page_count }
-import ./grid
+import ./grid { Spot }
 import ./ink
 import ./page { Page }
 import ./parchment { Age, Terrain }
+import ./traces
 
 const columns = 80
 const rows = 24
@@ -17,6 +18,7 @@ const news_row = map_top + grid.height + 1
 const leather: ink.Rgb = (46, 34, 26)
 const plain = ink.style((226, 210, 178), leather)
 const strong = ink.style((255, 222, 140), leather, bold: true)
+const alarm = ink.style((255, 130, 110), leather, bold: true)
 const quiet = ink.style((160, 140, 114), leather)
 
 // The game is centered in a larger terminal.
@@ -54,7 +56,7 @@ fn draw_heading(edit desk: Frame, app: App) {
 
 fn key_help(app: App) -> Str {
   match app.page.outcome {
-    :walking => "arrows walk · Shift turn · Space scrape · . wait · q quit"
+    :walking => "arrows walk · Shift turn · Space scrape · . wait · 1 2 3 study · q quit"
     :arrived if app.is_book_finished() =>
       "She steps off the last leaf, and goes home. THE END · q quit"
     :arrived => "Enter turn the page · q quit"
@@ -64,7 +66,22 @@ fn key_help(app: App) -> Str {
 
 fn draw_map(edit desk: Frame, app: App) {
   for spot in grid.all_spots {
-    put_cell(edit desk, map_left + 2 * spot.x, map_top + spot.y, ink.surface(app.page, spot))
+    cell = match app.studied {
+      none => ink.surface(app.page, spot)
+      some(age) => ink.against_light(app.page, age, spot)
+    }
+
+    put_cell(edit desk, map_left + 2 * spot.x, map_top + spot.y, cell)
+  }
+
+  if app.studied is some(age) {
+    caption = " Against the light: the {age.title}' map. 0 lays it down."
+    desk.put(
+      map_left,
+      map_top - 1,
+      caption.pad_end(2 * grid.width),
+      ink.style(ink.black, ink.paper(age), bold: true),
+    )
   }
 }
 
@@ -83,6 +100,7 @@ const legend: List<(Terrain, Terrain)> = [
 fn draw_margin(edit desk: Frame, page: Page) {
   desk.put(margin_left, map_top, "Scrapes left: {page.scrapes_left}", strong)
   desk.put(margin_left, map_top + 1, "▮".repeat(page.scrapes_left), plain)
+  if page.ahead() is some(spot) { draw_layers(edit desk, map_top + 3, page, spot) }
 
   desk.put(margin_left, map_top + 10, "Passable", quiet)
   desk.put(margin_left + 12, map_top + 10, "In her way", quiet)
@@ -93,6 +111,31 @@ fn draw_margin(edit desk: Frame, page: Page) {
 
   draw_sample(edit desk, margin_left, map_top + 15, :surveyors, :door(page.pilgrim))
   draw_sample(edit desk, margin_left, map_top + 16, :surveyors, :shrine)
+}
+
+// Lists what each map has on the cell that she faces, beside the key that shows the whole map.
+fn draw_layers(edit desk: Frame, top: Int, page: Page, spot: Spot) {
+  desk.put(margin_left, top, "The ground ahead", quiet)
+  for depth, age in Age.all {
+    (row, column) = (top + 1 + depth, margin_left + 12)
+    desk.put(
+      margin_left,
+      row,
+      "{depth} {age.title}".pad_end(11),
+      ink.style(ink.black, ink.paper(age)),
+    )
+    match traces.reading(page, age, spot) {
+      :scraped_away => desk.put(column, row, "gone", quiet)
+      :illegible => desk.put(column, row, "too faint", quiet)
+      _ if page.beasts.any(beast => beast.spot == spot and beast.age == age) =>
+        desk.put(column, row, "a {age.beast}!", alarm)
+      :faint(terrain) | :exposed(terrain) => draw_sample(edit desk, column, row, age, terrain)
+    }
+  }
+
+  if page.age_at(spot) == :giants {
+    desk.put(margin_left, top + 5, "A scrape would tear it", alarm)
+  }
 }
 
 fn draw_sample(edit desk: Frame, column: Int, row: Int, age: Age, terrain: Terrain) {

@@ -3,6 +3,7 @@ import extra/term_ui as ui
 import extra/tui { Key }
 import ./app { App }
 import ./grid { Direction }
+import ./parchment { Age }
 import ./screen
 
 // Each direction has an arrow, and a letter from WASD and from vi. With Shift, she only turns.
@@ -27,6 +28,12 @@ pub fn show(edit app: App) {
 
   if ui.is_pressed(:char(' ')) { app.play(:scrape) }
   if ui.is_pressed(:char('.')) { app.play(:wait) }
+  for age in Age.all[1..] {
+    if is_any_pressed("{Int(age)}") { app.study(age) }
+  }
+
+  if ui.is_pressed(:char('0')) or ui.is_pressed(:escape) { app.study(none) }
+  if ui.is_pressed(:tab) { app.study_next() }
   if ui.is_pressed(:enter) { app.turn_page() }
   if ui.is_pressed(:char('q')) { ui.quit() }
 }

@@ -20,13 +20,13 @@ fn screen_after(take app: App, keys: Str, size: (Int, Int) = (80, 24)) -> Text {
 }
 
 test "an arrow or a letter moves her" {
-  expect screen_after(lakeside(), "").contains("@▸. . ≈≈. †")
-  expect screen_after(lakeside(), each(right, "d", "l")).contains(". @▸. ≈≈. †")
+  expect screen_after(lakeside(), "").contains("@▸. . ≈°. †")
+  expect screen_after(lakeside(), each(right, "d", "l")).contains(". @▸. ≈°. †")
 }
 
 test "with Shift, she turns without moving" {
-  expect screen_after(lakeside(), each(shift_down, "S", "J")).contains("@▾. . ≈≈")
-  expect screen_after(lakeside(), "dA").contains(". ◂@. ≈≈")
+  expect screen_after(lakeside(), each(shift_down, "S", "J")).contains("@▾. . ≈°")
+  expect screen_after(lakeside(), "dA").contains(". ◂@. ≈°")
 }
 
 test "Space scrapes the ground ahead" {
@@ -56,4 +56,17 @@ test "Enter turns the page, but only once it's won" {
 test "the last page ends the book" {
   text = screen_after(lakeside(7), "dd ddd\rd")
   expect text.contains("THE END") and text.contains("She kneels at the shrine")
+}
+
+test "a digit or Tab holds an older map to the light, until it's laid down" {
+  expect screen_after(lakeside(), each("1", "\t", "21")).contains(`@▸/\/\° /\†`)
+  expect screen_after(lakeside(), each("3", "\t\t\t")).contains("the Giants' map")
+  expect screen_after(lakeside(), each("11", "20", "\t\t\t\t")) == screen_after(lakeside(), "")
+}
+
+test "the margin lists the layers ahead, and warns of the last one" {
+  text = screen_after(lakeside(), "dd")
+  expect text.contains("0 Surveyors ≈≈ lake") and text.contains("1 Kings     °  orchard")
+  expect text.contains("2 Monks     too faint") and not text.contains("would tear")
+  expect screen_after(lakeside(), "dd   ").contains("A scrape would tear it")
 }
