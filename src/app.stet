@@ -8,7 +8,10 @@ import ./parchment { Age }
 pub type App {
   pub readonly seed: u32,
   pub readonly number: PageNumber,
+  puzzle: Puzzle,
   pub readonly page: Page,
+  // The page before each move that took a turn, oldest first.
+  past: List<Page> = [],
   pub readonly news: Text,
   // The age whose map is held to the light, if any.
   pub readonly studied: Age? = none,
@@ -19,13 +22,49 @@ pub fn App.open(seed: u32, number: PageNumber) -> App {
 }
 
 pub fn App.new(seed: u32, number: PageNumber, take puzzle: Puzzle) -> App {
-  App { seed, number, page: puzzle.page, news: chapter(number).opening }
+  App { seed, number, page: puzzle.page, puzzle, news: chapter(number).opening }
 }
 
 pub fn App.play(edit self, move: Move) {
+  // Every move that does more than turn her can be taken back.
+  claim @past == old @past + [old @page]
+    or (@past == old @past and is_only_turned(old @page, @page))
+
   before = @page
   report = @page.play(move)
   if report != :refused(:page_over) { @news = news.after_move(before, report, @page) }
+  if report.takes_time() { @past.push(before) }
+}
+
+spec fn is_only_turned(before: Page, after: Page) -> Bool {
+  after.wear == before.wear
+    and after.scrapes_left == before.scrapes_left
+    and after.beasts == before.beasts
+    and after.pilgrim == before.pilgrim
+    and after.outcome == before.outcome
+}
+
+pub fn App.undo(edit self) {
+  claim if (old @past).is_empty() {
+    @page == old @page and @past.is_empty()
+  } else {
+    @past + [@page] == old @past
+  }
+
+  if @past.pop() is some(before) {
+    (@page, @news) = (before, "She takes a move back.")
+  } else {
+    @news = "There's no move to take back."
+  }
+}
+
+// This can be taken back too, so a slip of the finger loses nothing.
+pub fn App.restart(edit self) {
+  claim @page == @puzzle.page
+  claim @page == old @page or @past == old @past + [old @page]
+
+  if @page != @puzzle.page { @past.push(replace(edit @page, @puzzle.page)) }
+  @news = chapter(@number).opening
 }
 
 // Asking for the age that's already held to the light lays the page down again.

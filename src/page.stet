@@ -13,7 +13,7 @@ pub type Refusal = page_over | edge | blocked(Terrain) | upstream | beast_there 
 // What came of a move.
 pub type Report = walked | used_door | turned | scraped | waited | refused(Refusal)
 
-table Report.takes_time(self) -> Bool {
+pub table Report.takes_time(self) -> Bool {
   :walked or :used_door or :scraped or :waited => true
   :turned or :refused(_)                       => false
 }

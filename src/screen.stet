@@ -56,11 +56,11 @@ fn draw_heading(edit desk: Frame, app: App) {
 
 fn key_help(app: App) -> Str {
   match app.page.outcome {
-    :walking => "arrows walk · Shift turn · Space scrape · . wait · 1 2 3 study · q quit"
+    :walking => "arrows walk · Shift turn · Space scrape · 1 2 3 study · u undo · q quit"
     :arrived if app.is_book_finished() =>
       "She steps off the last leaf, and goes home. THE END · q quit"
     :arrived => "Enter turn the page · q quit"
-    :torn | :caught => "q quit"
+    :torn | :caught => "u undo · r start the page again · q quit"
   }
 }
 

@@ -28,6 +28,9 @@ pub fn show(edit app: App) {
 
   if ui.is_pressed(:char(' ')) { app.play(:scrape) }
   if ui.is_pressed(:char('.')) { app.play(:wait) }
+  if ui.is_pressed(:char('u')) or ui.is_pressed(:backspace) { app.undo() }
+  if ui.is_pressed(:char('r')) { app.restart() }
+
   for age in Age.all[1..] {
     if is_any_pressed("{Int(age)}") { app.study(age) }
   }

@@ -70,3 +70,11 @@ test "the margin lists the layers ahead, and warns of the last one" {
   expect text.contains("2 Monks     too faint") and not text.contains("would tear")
   expect screen_after(lakeside(), "dd   ").contains("A scrape would tear it")
 }
+
+test "u mends a hole, and r starts the page again" {
+  expect screen_after(lakeside(), "dd    ").contains("a hole in the page")
+  expect screen_after(lakeside(), "dd    u").contains("Scrapes left: 2")
+  expect screen_after(lakeside(), "dd    r") == screen_after(lakeside(), "")
+  expect screen_after(lakeside(), "dd  ru").contains("Scrapes left: 3")
+  expect screen_after(lakeside(), "u").contains("no move to take back")
+}
