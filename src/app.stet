@@ -5,6 +5,11 @@ import ./news
 import ./page { Move, Page }
 import ./parchment { Age }
 
+// The page's solution, played out on a copy of its own.
+pub data Replay { page: Page, moves_shown: Size = 0 }
+
+pub type Mode = playing | watching(Replay)
+
 pub type App {
   pub readonly seed: u32,
   pub readonly number: PageNumber,
@@ -15,6 +20,7 @@ pub type App {
   pub readonly news: Text,
   // The age whose map is held to the light, if any.
   pub readonly studied: Age? = none,
+  pub readonly mode: Mode = :playing,
 }
 
 pub fn App.open(seed: u32, number: PageNumber) -> App {
@@ -74,6 +80,24 @@ pub fn App.study(edit self, age: Age?) {
 
 // Goes through the three older ages, and then lays the page down.
 pub fn App.study_next(edit self) { @studied = Age.all.get(Int(@studied else :surveyors) + 1) }
+
+pub fn App.watch_route(edit self) {
+  (@mode, @studied) = (:watching(Replay { page: @puzzle.page }), none)
+  @news = "This is the route that the page was drawn around."
+}
+
+pub fn App.advance_replay(edit self) {
+  if edit @mode is :watching(replay) and @puzzle.solution.get(replay.moves_shown) is some(move) {
+    _ = replay.page.play(move)
+    replay.moves_shown += 1
+  }
+}
+
+pub fn App.resume(edit self) { (@mode, @news) = (:playing, news.of_outcome(@page)) }
+
+pub fn App.shown_page(self) -> read Page {
+  if @mode is :watching(replay) { replay.page } else { @page }
+}
 
 pub fn App.is_book_finished(self) -> Bool { @page.outcome is :arrived and @number == page_count }
 

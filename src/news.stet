@@ -2,20 +2,30 @@
 import ./page { Page, Refusal, Report }
 
 pub fn after_move(before: Page, report: Report, page: Page) -> Text {
+  if page.outcome is not :walking { return of_outcome(page) }
+
+  ground = page.ground(page.pilgrim)
+  match report {
+    :refused(refusal) => refusal_text(refusal)
+    :used_door => "She steps through the door, and out of its twin."
+    :scraped => scrape_text(before, page)
+    :walked if ground is some(:river(_)) => "The river carries her as far as it's exposed."
+    :walked if ground is some(:door(_)) => "This door is shut, since its twin isn't exposed."
+    :walked | :waited | :turned => ""
+  }
+}
+
+pub fn of_outcome(page: Page) -> Text {
   match page.outcome {
-    :arrived =>
-      "She kneels at the shrine, with {page.scrapes_left.with_noun("scrape", "scrapes")} to spare."
+    :walking => ""
+    :arrived => {
+      spare = page.scrapes_left.with_noun("scrape", "scrapes")
+      "She kneels at the shrine, with {spare} to spare."
+    }
     :torn => "The knife goes through. There's a hole in the page, and it's spoiled."
-    :caught => "The {(page.age_at(page.pilgrim) else panic("she's on the page")).beast} has her."
-    :walking => match report {
-      :refused(refusal) => refusal_text(refusal)
-      :used_door => "She steps through the door, and out of its twin."
-      :scraped => scrape_text(before, page)
-      :walked | :waited if page.ground(page.pilgrim) is some(:river(_)) =>
-        "The river has carried her as far as it's exposed."
-      :walked if page.ground(page.pilgrim) is some(:door(_)) =>
-        "This door is shut, since its twin isn't exposed."
-      :walked | :waited | :turned => ""
+    :caught => {
+      age = page.age_at(page.pilgrim) else panic("she's never in a hole")
+      "The {age.beast} has her."
     }
   }
 }

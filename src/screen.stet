@@ -33,7 +33,7 @@ pub fn draw(edit frame: Frame, app: App) {
   fill(edit desk)
   draw_heading(edit desk, app)
   draw_map(edit desk, app)
-  draw_margin(edit desk, app.page)
+  draw_margin(edit desk, app.shown_page())
   for i, line in tui.wrap([Run { text: app.news, style: plain }], columns - 2 * map_left) {
     desk.put_row(map_left, news_row + i, line)
   }
@@ -55,20 +55,22 @@ fn draw_heading(edit desk: Frame, app: App) {
 }
 
 fn key_help(app: App) -> Str {
+  if app.mode is not :playing { return "Any key goes back to the page." }
+
   match app.page.outcome {
     :walking => "arrows walk · Shift turn · Space scrape · 1 2 3 study · u undo · q quit"
     :arrived if app.is_book_finished() =>
       "She steps off the last leaf, and goes home. THE END · q quit"
     :arrived => "Enter turn the page · q quit"
-    :torn | :caught => "u undo · r start the page again · q quit"
+    :torn | :caught => "u undo · r start the page again · v watch the route · q quit"
   }
 }
 
 fn draw_map(edit desk: Frame, app: App) {
   for spot in grid.all_spots {
     cell = match app.studied {
-      none => ink.surface(app.page, spot)
-      some(age) => ink.against_light(app.page, age, spot)
+      none => ink.surface(app.shown_page(), spot)
+      some(age) => ink.against_light(app.shown_page(), age, spot)
     }
 
     put_cell(edit desk, map_left + 2 * spot.x, map_top + spot.y, cell)

@@ -14,10 +14,25 @@ table keys_for(direction: Direction) -> (Key, Str) {
   :west  => (:left, "ah")
 }
 
+const replay_beat = 220ms
+
 // This runs again after every key or timer, so it changes the state only inside a handler.
 pub fn show(edit app: App) {
   ui.canvas((edit frame) => screen.draw(edit frame, app))
+  if app.mode is :watching(_) and ui.every("replay", replay_beat) { app.advance_replay() }
+  if app.mode is :playing { handle_keys(edit app) } else { resume_at_any_key(edit app) }
+}
 
+// Keys with Ctrl are left alone, so that Ctrl-C and Ctrl-Z still work.
+fn resume_at_any_key(edit app: App) {
+  ui.intercept_keys(event => {
+    is_taken = event is :key(_, mods) and not mods.has_ctrl
+    if is_taken { app.resume() }
+    is_taken
+  })
+}
+
+fn handle_keys(edit app: App) {
   for direction in Direction.all {
     (arrow, letters) = keys_for(direction)
     if ui.is_pressed(arrow) or is_any_pressed(letters) { app.play(:step(direction)) }
@@ -37,6 +52,7 @@ pub fn show(edit app: App) {
 
   if ui.is_pressed(:char('0')) or ui.is_pressed(:escape) { app.study(none) }
   if ui.is_pressed(:tab) { app.study_next() }
+  if ui.is_pressed(:char('v')) { app.watch_route() }
   if ui.is_pressed(:enter) { app.turn_page() }
   if ui.is_pressed(:char('q')) { ui.quit() }
 }

@@ -15,8 +15,11 @@ fn lakeside(number: PageNumber = 1) -> App {
 fn screen_after(take app: App, keys: Str, size: (Int, Int) = (80, 24)) -> Text {
   var session = ui.Session.new(size)
   session.send_keys(keys)
-  frame = session.render((edit provider) => with ui.View = edit provider { show(edit app) })
-  frame.text()
+  render(edit session, edit app)
+}
+
+fn render(edit session: ui.Session, edit app: App) -> Text {
+  session.render((edit provider) => with ui.View = edit provider { show(edit app) }).text()
 }
 
 test "an arrow or a letter moves her" {
@@ -77,4 +80,23 @@ test "u mends a hole, and r starts the page again" {
   expect screen_after(lakeside(), "dd    r") == screen_after(lakeside(), "")
   expect screen_after(lakeside(), "dd  ru").contains("Scrapes left: 3")
   expect screen_after(lakeside(), "u").contains("no move to take back")
+}
+
+test "v plays the route to the shrine, and leaves the player's page as it was" {
+  var app = App.open(5, each(1, 7)), session = ui.Session.new((80, 24))
+  session.send_keys(" ")
+  _ = render(edit session, edit app)
+  mine = app.page
+
+  session.send_keys("v")
+  _ = render(edit session, edit app)
+  while app.shown_page().outcome is :walking {
+    session.advance(replay_beat)
+    _ = render(edit session, edit app)
+  }
+
+  expect app.shown_page().outcome == :arrived
+  session.send_keys("\r")
+  _ = render(edit session, edit app)
+  expect app.shown_page() == mine and app.mode == :playing
 }
