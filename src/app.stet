@@ -8,7 +8,7 @@ import ./parchment { Age }
 // The page's solution, played out on a copy of its own.
 pub data Replay { page: Page, moves_shown: Size = 0 }
 
-pub type Mode = playing | watching(Replay)
+pub type Mode = playing | reading_help | watching(Replay)
 
 pub type App {
   pub readonly seed: u32,
@@ -81,6 +81,8 @@ pub fn App.study(edit self, age: Age?) {
 // Goes through the three older ages, and then lays the page down.
 pub fn App.study_next(edit self) { @studied = Age.all.get(Int(@studied else :surveyors) + 1) }
 
+pub fn App.open_help(edit self) { @mode = :reading_help }
+
 pub fn App.watch_route(edit self) {
   (@mode, @studied) = (:watching(Replay { page: @puzzle.page }), none)
   @news = "This is the route that the page was drawn around."
@@ -93,7 +95,10 @@ pub fn App.advance_replay(edit self) {
   }
 }
 
-pub fn App.resume(edit self) { (@mode, @news) = (:playing, news.of_outcome(@page)) }
+pub fn App.resume(edit self) {
+  if @mode is :watching(_) { @news = news.of_outcome(@page) }
+  @mode = :playing
+}
 
 pub fn App.shown_page(self) -> read Page {
   if @mode is :watching(replay) { replay.page } else { @page }

@@ -23,7 +23,8 @@ fn via(way: Way, age: Age) -> Crossing { Crossing { way, age } }
 const chapters: List<Chapter> = [
   Chapter {
     title: "The Lost Orchard",
-    opening: "Lead her east to the shrine. Where the way is shut, older ground may lie beneath.",
+    opening: "Lead her east to the shrine. Where the way is shut, older ground may lie beneath: "
+      + "press 1, 2 or 3 to study it, and Space to scrape down to it.",
     crossings: [via(:orchard, :kings), via(:road, :kings), via(:orchard, :monks)],
     spare_scrapes: 6,
   },

@@ -21,6 +21,28 @@ const strong = ink.style((255, 222, 140), leather, bold: true)
 const alarm = ink.style((255, 130, 110), leather, bold: true)
 const quiet = ink.style((160, 140, 114), leather)
 
+const help = """
+  Four maps lie on this page: the Surveyors' on top, then the Kings', the Monks'
+  and the Giants'. Lead the pilgrim @ to the shrine † within her scrapes.
+
+  Scraping   takes one layer off the cell that she faces. The last layer
+             leaves a hole, which spoils the page.
+  Traces     always show through one layer. Deeper ink may be too faint, but
+             there's always a route whose ground you can see.
+  Rivers     carry her for as far as they're exposed, and never upstream.
+  Doors      lead to the twin with the same number, if both are exposed.
+  Beasts     sleep (lz) while they're covered. Awake (L), they crouch (L!) for
+             a turn and then spring one cell towards her, but only onto
+             exposed land of their own age. Turning and studying take no time.
+
+  arrows, WASD or HJKL   walk, or face what's in her way
+  the same with Shift    turn without walking
+  Space                  scrape                 .   wait a turn
+  1 2 3 or Tab           study an older map     0   lay the page down
+  u or Backspace         take a move back       r   start the page again
+  v                      watch the route        q   quit
+  """
+
 // The game is centered in a larger terminal.
 pub fn draw(edit frame: Frame, app: App) {
   if frame.columns < columns or frame.rows < rows {
@@ -32,10 +54,12 @@ pub fn draw(edit frame: Frame, app: App) {
   var desk = Frame.new((columns, rows))
   fill(edit desk)
   draw_heading(edit desk, app)
-  draw_map(edit desk, app)
-  draw_margin(edit desk, app.shown_page())
-  for i, line in tui.wrap([Run { text: app.news, style: plain }], columns - 2 * map_left) {
-    desk.put_row(map_left, news_row + i, line)
+  if app.mode is :reading_help {
+    draw_text(edit desk, map_top, help)
+  } else {
+    draw_map(edit desk, app)
+    draw_margin(edit desk, app.shown_page())
+    draw_text(edit desk, news_row, app.news)
   }
 
   desk.put(map_left, rows - 1, key_help(app), quiet)
@@ -48,6 +72,12 @@ fn fill(edit frame: Frame) {
   for row in 0..frame.rows { frame.put(0, row, blank, plain) }
 }
 
+fn draw_text(edit desk: Frame, top: Int, text: Str) {
+  for i, line in tui.wrap([Run { text, style: plain }], columns - 2 * map_left) {
+    desk.put_row(map_left, top + i, line)
+  }
+}
+
 fn draw_heading(edit desk: Frame, app: App) {
   desk.put(map_left, 0, "THE SCRAPED MAP", strong)
   desk.append("  {chapter(app.number).title}, page {app.number} of {page_count}", plain)
@@ -58,7 +88,7 @@ fn key_help(app: App) -> Str {
   if app.mode is not :playing { return "Any key goes back to the page." }
 
   match app.page.outcome {
-    :walking => "arrows walk · Shift turn · Space scrape · 1 2 3 study · u undo · q quit"
+    :walking => "arrows walk · Space scrape · 1 2 3 study · u undo · ? help · q quit"
     :arrived if app.is_book_finished() =>
       "She steps off the last leaf, and goes home. THE END · q quit"
     :arrived => "Enter turn the page · q quit"

@@ -53,6 +53,7 @@ fn handle_keys(edit app: App) {
   if ui.is_pressed(:char('0')) or ui.is_pressed(:escape) { app.study(none) }
   if ui.is_pressed(:tab) { app.study_next() }
   if ui.is_pressed(:char('v')) { app.watch_route() }
+  if ui.is_pressed(:char('?')) { app.open_help() }
   if ui.is_pressed(:enter) { app.turn_page() }
   if ui.is_pressed(:char('q')) { ui.quit() }
 }

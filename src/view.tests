@@ -100,3 +100,16 @@ test "v plays the route to the shrine, and leaves the player's page as it was" {
   _ = render(edit session, edit app)
   expect app.shown_page() == mine and app.mode == :playing
 }
+
+test "? shows the whole help, and the key that closes it does nothing else" {
+  text = screen_after(lakeside(), "?")
+  expect text.lines()[2].trim().ends_with("the Monks'")
+    and text.lines()[20].contains("watch the route")
+  expect screen_after(lakeside(), "?{each(" ", "d", "q")}") == screen_after(lakeside(), "")
+}
+
+test "no keys break the game" (seed: u32, number: PageNumber, choices: List<u8>) {
+  keys = "wasdWASD .ur0123\t\rv?".char_list()
+  typed = choices.map(choice => "{keys[choice % keys.size]}").join("")
+  expect screen_after(App.open(seed, number), typed).contains("THE SCRAPED MAP")
+}
