@@ -156,12 +156,14 @@ fn figure(page: Page, spot: Spot) -> Cell? {
 }
 
 // Returns the cell as it lies on the desk. Its second character may be a trace from below.
-pub fn surface(page: Page, spot: Spot) -> Cell {
+// `beat` counts the ripples that have run down the rivers.
+pub fn surface(page: Page, spot: Spot, beat: Int = 0) -> Cell {
   if figure(page, spot) is some(cell) { return cell }
 
   age = page.age_at(spot) else panic("a hole has a figure")
   terrain = page.parchment.terrain(age, spot)
   var cell = cell_of(map_glyph(page.parchment, age, spot), terrain_style(age, terrain))
+  if terrain is :river(flow) and is_crest(spot, flow, beat) { cell[1].text = "≈" }
   if not terrain.is_landmark()
       and terrain is not :shrine
       and trace_below(page, spot) is some((older, mark)) {
@@ -170,6 +172,11 @@ pub fn surface(page: Page, spot: Spot) -> Cell {
   }
 
   cell
+}
+
+// Every third cell has a crest, which moves one cell downstream at each beat.
+fn is_crest(spot: Spot, flow: Direction, beat: Int) -> Bool {
+  (spot.x * flow.dx + spot.y * flow.dy - beat).floor_mod(3) == 0
 }
 
 // Marks from every age would bury the surface. So it shows what's worth scraping for in the next

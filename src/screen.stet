@@ -44,7 +44,7 @@ const help = """
   """
 
 // The game is centered in a larger terminal.
-pub fn draw(edit frame: Frame, app: App) {
+pub fn draw(edit frame: Frame, app: App, beat: Int) {
   if frame.columns < columns or frame.rows < rows {
     frame.put(0, 0, "The map needs {columns} by {rows}.", Style {})
     frame.put(0, 1, "This is {frame.columns} by {frame.rows}. q quits.", Style {})
@@ -57,7 +57,7 @@ pub fn draw(edit frame: Frame, app: App) {
   if app.mode is :reading_help {
     draw_text(edit desk, map_top, help)
   } else {
-    draw_map(edit desk, app)
+    draw_map(edit desk, app, beat)
     draw_margin(edit desk, app.shown_page())
     draw_text(edit desk, news_row, app.news)
   }
@@ -96,10 +96,10 @@ fn key_help(app: App) -> Str {
   }
 }
 
-fn draw_map(edit desk: Frame, app: App) {
+fn draw_map(edit desk: Frame, app: App, beat: Int) {
   for spot in grid.all_spots {
     cell = match app.studied {
-      none => ink.surface(app.shown_page(), spot)
+      none => ink.surface(app.shown_page(), spot, beat)
       some(age) => ink.against_light(app.shown_page(), age, spot)
     }
 

@@ -15,10 +15,14 @@ table keys_for(direction: Direction) -> (Key, Str) {
 }
 
 const replay_beat = 220ms
+const ripple_beat = 400ms
 
 // This runs again after every key or timer, so it changes the state only inside a handler.
 pub fn show(edit app: App) {
-  ui.canvas((edit frame) => screen.draw(edit frame, app))
+  _ = ui.every("ripple", ripple_beat)  // Its only job is to make the view run again.
+  beat = ui.elapsed().ms() / ripple_beat.ms()
+  ui.canvas((edit frame) => screen.draw(edit frame, app, beat))
+
   if app.mode is :watching(_) and ui.every("replay", replay_beat) { app.advance_replay() }
   if app.mode is :playing { handle_keys(edit app) } else { resume_at_any_key(edit app) }
 }

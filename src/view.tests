@@ -46,7 +46,7 @@ test "a screen of any size shows the map, or says that it's too small" (columns:
 
 test "a meadow's blank half is still paper" {
   var frame = tui.Frame.new((80, 24))
-  screen.draw(edit frame, lakeside())
+  screen.draw(edit frame, lakeside(), 0)
   paper = ink.color(ink.paper(:surveyors))
   expect frame.runs()[2].any(run => run.text == ". . " and run.style.background == paper)
 }
@@ -112,4 +112,12 @@ test "no keys break the game" (seed: u32, number: PageNumber, choices: List<u8>)
   keys = "wasdWASD .ur0123\t\rv?".char_list()
   typed = choices.map(choice => "{keys[choice % keys.size]}").join("")
   expect screen_after(App.open(seed, number), typed).contains("THE SCRAPED MAP")
+}
+
+test "an exposed river ripples downstream, and a covered one lies still" {
+  page = sketch([".>>>~~", "^^^^>>"])
+  var app = App.new(42, 1, Puzzle { page, solution: [] }), session = ui.Session.new((80, 24))
+  expect render(edit session, edit app).contains("→~→~→≈≈→≈→")
+  session.advance(ripple_beat)
+  expect render(edit session, edit app).contains("→≈→~→~≈→≈→")
 }
