@@ -13,7 +13,7 @@ const gold: Rgb = (255, 214, 80)
 const white: Rgb = (255, 250, 236)
 
 pub table paper(age: Age) -> Rgb {
-  :surveyors => (240, 229, 198)
+  :surveyors => (248, 240, 204)
   :kings     => (240, 186, 140)
   :monks     => (168, 210, 170)
   :giants    => (196, 176, 224)
@@ -137,9 +137,14 @@ fn beast_letter(age: Age) -> Text { age.beast.first_bytes(1).upper_ascii() }
 
 pub fn sleeper_glyph(age: Age) -> Text { "{age.beast.first_bytes(1)}z" }
 
+// It's reversed, so that it stands out on a terminal with no colors too.
+fn figure_style(age: Age, ink: Rgb) -> Style {
+  Style { ..style(ink, paper(age), bold: true), reverse: true }
+}
+
 fn beast_cell(beast: Beast) -> Cell {
   text = "{beast_letter(beast.age)}{if beast.is_crouched { "!" } else { " " }}"
-  cell_of(text, style(paper(beast.age), red, bold: true))
+  cell_of(text, figure_style(beast.age, red))
 }
 
 // Returns the pilgrim or the waking beast on this cell, or the hole that it has become.
@@ -152,7 +157,7 @@ fn figure(page: Page, spot: Spot) -> Cell? {
   if spot != page.pilgrim { return none }
 
   // She's drawn in the tint of the age that she stands on, which tells what can hunt her.
-  cell_of(pilgrim_glyph(page.facing), style(paper(age), black, bold: true))
+  cell_of(pilgrim_glyph(page.facing), figure_style(age, black))
 }
 
 // Returns the cell as it lies on the desk. Its second character may be a trace from below.

@@ -26,8 +26,15 @@ const new_seed_count = 1_000_000
 
 // Takes over the terminal, runs the view until it ends, and then puts the terminal back.
 fn run_on_screen(edit app: App) -> ui.Ending {
+  // With 16 colors, some inks come out the same as their paper, so the map reads better with none.
+  palette = terminal.palette(:output)
+  options = ui.Options {
+    uses_mouse: false,
+    palette: if palette is :ansi16 { :no_color } else { palette },
+  }
+
   (ending, received) = terminal.full_screen(time_to_stop, screen => with ScreenIo = screen.io() {
-    ui.run(edit app, (edit draft, edit provider) => with ui.View = edit provider {
+    ui.run(edit app, options, (edit draft, edit provider) => with ui.View = edit provider {
       view.show(edit draft)
     })
   })

@@ -35,3 +35,12 @@ test "it says so if there's no terminal" {
   Terminal.attached = false
   expect main() == 1 and Log.lines.any(line => line.contains("can't use the terminal"))
 }
+
+test "the map is tinted only if the terminal has enough colors" {
+  run_as_written()
+  (term, is_tinted) = each(("xterm-256color", true), ("xterm", false))
+  Env.vars["TERM"] = term
+  Stdin.after(1s, "q")
+  expect main() == 0 and Stdout.out.contains("48;5;") == is_tinted
+  expect not Stdout.out.contains("103m") and Stdout.out.contains("@▸")
+}
