@@ -1,7 +1,7 @@
 // Makes the pages of a book, each around a route.
 import random { Rng }
 import ./chapters { Chapter, PageNumber, chapter }
-import ./grid
+import ./grid { Spot }
 import ./guide
 import ./landscape { Landscape }
 import ./page { Beast, Move, Page }
@@ -37,7 +37,15 @@ fn draft(edit rng: Rng, plan: Chapter) -> Puzzle? {
   beasts = planned.beasts() + rng.sample(beds_beside(land, planned), plan.sleepers)
   allowance = scrapes.size + plan.spare_scrapes
   page = Page.new(land.parchment, land.wear, beasts, planned.start(), allowance)
+  if not planned.beasts().is_empty() and not beasts_matter(page, scrapes) { return none }
+
   Puzzle { page, solution: try guide.find_moves(page, scrapes) }
+}
+
+// A page with a lair is dull if she can walk it as though the lair were empty.
+fn beasts_matter(page: Page, scrapes: [Spot]) -> Bool {
+  emptied = Page.new(page.parchment, page.wear, [], page.pilgrim, page.scrapes_left)
+  guide.find_moves(emptied, scrapes) is some(stroll) and not guide.wins(page, stroll)
 }
 
 // Returns each place where a beast could sleep under ground that a player might try by mistake.

@@ -1,3 +1,4 @@
+import ./sketch { at, sketch }
 import ./traces
 
 test "a page is won by its solution, with no move refused" (seed: u32, number: PageNumber) {
@@ -47,4 +48,10 @@ test "all the ground that a solution uses shows from the start" (seed: u32, numb
   for spot in grid.all_spots.filter(spot => page.wear.at(spot) != puzzle.page.wear.at(spot)) {
     expect page.age_at(spot) is some(age) and traces.reading(puzzle.page, age, spot) is :faint(_)
   }
+}
+
+test "a beast matters only if it would stop her straightest walk" {
+  expect beasts_matter(sketch(["...B.+/......"]), [])
+  expect not beasts_matter(sketch([".=+/^^^B", "^="], worn: "01"), [])
+  expect beasts_matter(sketch([".~+", "^B"]), [at(1, 0)])
 }
