@@ -55,3 +55,27 @@ test "a beast matters only if it would stop her straightest walk" {
   expect not beasts_matter(sketch([".=+/^^^B", "^="], worn: "01"), [])
   expect beasts_matter(sketch([".~+", "^B"]), [at(1, 0)])
 }
+
+// This walks by the game's own rules, and shares nothing with the search that closes shortcuts.
+test "no page can be won without scraping, even with no beasts" (seed: u32, number: PageNumber) {
+  first = make_puzzle(seed, number).page
+  var waiting: List<Page> = [Page.new(first.parchment, first.wear, [], first.pilgrim, 0)]
+  var seen = Set<Spot>()
+  while waiting.pop() is some(page) {
+    expect page.outcome == :walking
+    if seen.has(page.pilgrim) { continue }
+
+    seen.add(page.pilgrim)
+    for direction in grid.Direction.all {
+      var next = copy page
+      _ = next.play(:step(direction))
+      waiting.push(next)
+    }
+  }
+}
+
+test "most seeds need only a few drafts, even for the last page" {
+  var rng = random.new(0)
+  drafts = List.filled_by(100, _ => draft(edit rng, chapter(chapters.page_count)))
+  expect drafts.count(puzzle => puzzle is not none) >= 15
+}

@@ -44,3 +44,17 @@ test "the map is tinted only if the terminal has enough colors" {
   expect main() == 0 and Stdout.out.contains("48;5;") == is_tinted
   expect not Stdout.out.contains("103m") and Stdout.out.contains("@▸")
 }
+
+test "--seed and --page choose the page" {
+  run_as_written()
+  Env.arguments = ["--seed", "4294967295", "--page", "7"]
+  Stdin.after(1s, "q")
+  expect main() == 0
+  expect Stdout.out.contains("seed 4294967295") and Stdout.out.contains("page 7 of 7")
+}
+
+test "a page or a seed that's out of range is refused" {
+  run_as_written()
+  Env.arguments = [each("--page=0", "--page=8", "--seed=-1", "--seed=4294967296")]
+  expect main() == 2 and Terminal.mode is :normal
+}

@@ -1,11 +1,26 @@
-// Types into the built program, PROGRAM, on a terminal of its own, and checks what it draws.
-//
-// Keep this to starting, a key or two and quitting. Test whole screens with a ui.Session.
+// Plays a whole book in the built program, PROGRAM, on a terminal of its own. It works out the
+// moves from the seed on the screen, so it also shows that the seed gives the same book again.
 import exec
 import net
 import settings
 import tasks
 import extra/tui
+import /src/book
+import /src/chapters { page_count }
+import /src/page { Move }
+
+table key_for(move: Move) -> Str {
+  :step(:north) => "\x1b[A"
+  :step(:south) => "\x1b[B"
+  :step(:east)  => "\x1b[C"
+  :step(:west)  => "\x1b[D"
+  :turn(:north) => "W"
+  :turn(:south) => "S"
+  :turn(:east)  => "D"
+  :turn(:west)  => "A"
+  :scrape       => " "
+  :wait         => "."
+}
 
 // Plays the program's output on `screen`, which is a terminal emulator, until that shows `text`.
 fn wait_for(terminal: net.Conn, edit screen: tui.Pane, text: Str) {
@@ -13,6 +28,13 @@ fn wait_for(terminal: net.Conn, edit screen: tui.Pane, text: Str) {
     output = tasks.limit_waits(10s, () => terminal.next()) catch _ { none }
     _ = screen.push(output else panic("it didn't show {text}, but {screen.frame(0).text()}"))
   }
+}
+
+fn seed_shown(screen: tui.Pane) -> u32? {
+  text = screen.frame(0).text()
+  heading = text.lines()[0].trim()
+  (_, digits) = heading.cut_text("seed ")
+  u32.of(try (try digits).to_int())
 }
 
 fn main() {
@@ -25,13 +47,19 @@ fn main() {
     input_permit: exec.any_input(),
   }
 
-  // To pass arguments, write "{program} ARG" in place of `program`.
   :started(child) = exec.start(program, options) else panic("it didn't start")
   terminal = Exec.stream(child, :input) else panic("it has no terminal")
   var screen = tui.Pane.new(80, 24, 0)
-  wait_for(terminal, edit screen, "Lead her")
-  terminal.add(" ".bytes)
-  wait_for(terminal, edit screen, "She uncovers")
+  wait_for(terminal, edit screen, "q quit")
+  seed = seed_shown(screen) else panic("it shows no seed")
+  for number in 1..=page_count {
+    wait_for(terminal, edit screen, "page {number} of {page_count}")
+    for move in book.make_puzzle(seed, number).solution { terminal.add(key_for(move).bytes) }
+    wait_for(terminal, edit screen, "She kneels at the shrine")
+    terminal.add("\r".bytes)
+  }
+
+  wait_for(terminal, edit screen, "THE END")
   terminal.add("q".bytes)
 
   // Read to the end, since it can't end while the terminal's buffer is full.
