@@ -29,6 +29,13 @@ pub data Spot { x: Column, y: Row }
 pub fn spot_at(x: Int, y: Int) -> Spot? { Spot { x: try Column.of(x), y: try Row.of(y) } }
 
 pub fn Spot.next(self, direction: Direction) -> Spot? {
+  claim match direction {
+    :north => if result is some(to) { to.x == @x and to.y == @y - 1 } else { @y == 0 }
+    :east => if result is some(to) { to.x == @x + 1 and to.y == @y } else { @x == width - 1 }
+    :south => if result is some(to) { to.x == @x and to.y == @y + 1 } else { @y == height - 1 }
+    :west => if result is some(to) { to.x == @x - 1 and to.y == @y } else { @x == 0 }
+  }
+
   spot_at(@x + direction.dx, @y + direction.dy)
 }
 

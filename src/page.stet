@@ -1,10 +1,10 @@
 // A page in play, and the rules for each move. This module knows nothing about the screen.
 import ./grid { Direction, Grid, Spot }
-import ./parchment { Age, Parchment, Terrain }
+import ./parchment { Age, Parchment, Terrain, age_count }
 
 // How many layers have been scraped off a cell. With all of them gone, it's a hole.
 pub type Depth = u8 where it <= hole
-pub const hole = 4
+pub const hole = age_count
 
 pub type Move = step(Direction) | turn(Direction) | scrape | wait
 pub type Outcome = walking | arrived | torn | caught
@@ -36,6 +36,10 @@ pub type Page {
   // A page with a hole in it is lost.
   claim every spot: Spot {
     if @wear.at(spot) == hole { @outcome == :torn }
+  }
+  // It isn't lost that way while the cell that she scraped has a layer left.
+  claim if @outcome == :torn {
+    @pilgrim.next(@facing) is some(spot) and @wear.at(spot) == hole
   }
   // A page is only won at the shrine.
   claim if @outcome == :arrived { exposed(@parchment, @wear, @pilgrim) == :shrine }
@@ -94,7 +98,7 @@ pub fn Page.has_awake_beast(self, spot: Spot) -> Bool {
 pub fn Page.play(edit self, move: Move) -> Report {
   // A scrape takes one layer off the cell ahead and costs one. Nothing else wears or costs.
   claim every spot: Spot {
-    is_scraped = result == :scraped and (old self).ahead() == spot
+    is_scraped = result == :scraped and (old @pilgrim).next(old @facing) == spot
     @wear.at(spot) == (old @wear).at(spot) + if is_scraped { 1 } else { 0 }
   }
 
@@ -125,7 +129,7 @@ pub fn Page.play(edit self, move: Move) -> Report {
 spec fn Page.can_scrape(self) -> Bool {
   @outcome == :walking
     and @scrapes_left > 0
-    and @ahead() is some(target)
+    and @pilgrim.next(@facing) is some(target)
     and not any beast in @beasts { beast.spot == target and Int(beast.age) == @wear.at(target) }
 }
 
