@@ -18,3 +18,23 @@
 5. Every page can be won within its allowance, and none can be won without scraping.
 6. The traces never lie, and they show all the ground that the page's route needs.
 7. Taking a move back puts everything exactly as it was.
+
+## Other rules that a player would notice
+- A step, a scrape or a wait takes a turn. Turning, studying and a refused move take none.
+- In a turn she acts, then a river carries her, and then the beasts move.
+- A river carries her until the next cell isn't exposed river of the same age. She stays in the
+  water there, and can scrape or step out. She can't step into a river against its flow.
+- A door takes her to its twin when she steps on it, if both ends are exposed. Otherwise it's
+  ordinary ground.
+- A beast crouches for one turn and springs in the next, so one that has just woken gives her a
+  move. It only steps closer to her, the longer way first, and east or west in a tie. If it can't,
+  it stays crouched.
+- A beast keeps to meadows, orchards and roads. She can't walk into one that's awake, or scrape
+  the cell under it. Being caught loses the page.
+- Ink always shows through one layer, and only heavy ink shows through more. A sleeping beast shows
+  wherever its ground does.
+- A page begins with some patches already worn, and never with a hole.
+- The allowance is the cost of the page's route and some to spare, from six on the first page down
+  to one on the last. With none left she can still walk.
+- Undo has no limit within a page, and also takes back a loss, a win or a restart. Neither it nor
+  watching the route costs anything.
