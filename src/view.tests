@@ -109,6 +109,7 @@ test "? shows the whole help, and the key that closes it does nothing else" {
 }
 
 test "no keys break the game" (seed: u32, number: PageNumber, choices: List<u8>) {
+  set_time_limit(120s)  // Each case makes a page, and runs the view for every key.
   keys = "wasdWASD .ur0123\t\rv?".char_list()
   typed = choices.map(choice => "{keys[choice % keys.size]}").join("")
   expect screen_after(App.open(seed, number), typed).contains("THE SCRAPED MAP")
