@@ -1,6 +1,7 @@
 // A page in play, and the rules for each move. This module knows nothing about the screen.
 import ./grid { Direction, Grid, Spot }
 import ./parchment { Age, Parchment, Terrain, age_count }
+import ./rules { Stance, carried, follow_their_age }
 
 // How many layers have been scraped off a cell. With all of them gone, it's a hole.
 pub type Depth = u8 where it <= hole
@@ -95,6 +96,8 @@ pub fn Page.has_awake_beast(self, spot: Spot) -> Bool {
   @beasts.any(beast => beast.spot == spot and @is_awake(beast))
 }
 
+spec fn Page.stance(self) -> Stance { Stance { spot: @pilgrim, facing: @facing } }
+
 pub fn Page.play(edit self, move: Move) -> Report {
   // A scrape takes one layer off the cell ahead and costs one. Nothing else wears or costs.
   claim every spot: Spot {
@@ -103,9 +106,27 @@ pub fn Page.play(edit self, move: Move) -> Report {
   }
 
   claim @scrapes_left == old @scrapes_left - if result == :scraped { 1 } else { 0 }
-  claim (result == :scraped) == (move == :scrape and (old self).can_scrape())
+  claim result == rules.report_of(old self, move)
   claim @parchment == old @parchment
   claim follow_their_age(old @beasts, @beasts, @wear)
+
+  // She ends up exactly where her step, a door and then a river take her.
+  claim @stance() == rules.stance_after(old self, move, @wear)
+
+  // A step onto the shrine wins the page, and nothing else does.
+  claim if old @outcome == :walking {
+    (@outcome == :arrived)
+      == (result == :walked and rules.on_top(@parchment, @wear, @pilgrim) == :shrine)
+  } else {
+    self == old self
+  }
+
+  // Whatever a door or a river does, it never drops her into an age that she didn't choose.
+  claim if move is :step(direction) and result is not :refused(_) {
+    (old @pilgrim).next(direction) is some(chosen) and @wear.at(@pilgrim) == @wear.at(chosen)
+  } else {
+    @wear.at(@pilgrim) == (old @wear).at(old @pilgrim)
+  }
 
   if @outcome is not :walking { return :refused(:page_over) }
   report = match move {
@@ -124,23 +145,6 @@ pub fn Page.play(edit self, move: Move) -> Report {
   }
 
   report
-}
-
-spec fn Page.can_scrape(self) -> Bool {
-  @outcome == :walking
-    and @scrapes_left > 0
-    and @pilgrim.next(@facing) is some(target)
-    and not any beast in @beasts { beast.spot == target and Int(beast.age) == @wear.at(target) }
-}
-
-// Each beast has stayed, or has gone one step between two exposed cells of its own age.
-spec fn follow_their_age(before: [Beast], after: [Beast], wear: Grid<Depth>) -> Bool {
-  after.size == before.size and every i in 0..before.size {
-    (from, to, depth) = (before[i].spot, after[i].spot, Int(before[i].age))
-    is_one_step = (from.x - to.x).abs() + (from.y - to.y).abs() == 1
-    after[i].age == before[i].age
-      and (to == from or (is_one_step and wear.at(from) == depth and wear.at(to) == depth))
-  }
 }
 
 // She turns that way even if she can't go there.
@@ -187,8 +191,14 @@ fn Page.scrape(edit self) -> Report {
 // so a ride is no longer than the page has cells.
 fn Page.drift(edit self) {
   proved require @outcome is :walking
+  claim @stance() == carried(@parchment, @wear, (old self).stance(), grid.cell_count)
+  claim @pilgrim == old @pilgrim or @ground(@pilgrim) is some(:river(_))
+  claim @wear.at(@pilgrim) == @wear.at(old @pilgrim)
 
-  for _ in 0..grid.cell_count {
+  spec end = carried(@parchment, @wear, @stance(), grid.cell_count)
+  for ridden in 0..grid.cell_count {
+    invariant end == carried(@parchment, @wear, @stance(), grid.cell_count - ridden)
+
     some(:river(flow)) = @ground(@pilgrim) else return
     downstream = @pilgrim.next(flow) else return
     if @ground(downstream) is not some(:river(_)) { return }
@@ -202,6 +212,7 @@ fn Page.drift(edit self) {
 fn Page.move_beasts(edit self) {
   proved require @outcome is :walking
   claim follow_their_age(old @beasts, @beasts, @wear)
+  claim @outcome is :walking | :caught
 
   for i in 0..@beasts.size {
     beast = @beasts[i]

@@ -95,6 +95,12 @@ test "a door is shut while its twin is covered or scraped away" {
   expect after(page, "xe").pilgrim == at(1, 0)
 }
 
+test "a door doesn't open onto a door of another age" {
+  var page = sketch([".D^D", "^D^D"], worn: each("0001", "0100"))
+  expect page.play(:step(:east)) == :walked and page.pilgrim == at(1, 0)
+  expect after(sketch([".D^D", "^D^D"], worn: "0001"), "xe").pilgrim == at(3, 0)
+}
+
 test "a covered beast sleeps, and she can walk over it" {
   page = after(sketch(["...", ".B."]), "ezze")
   expect page.beasts == [Beast { age: :kings, spot: at(1, 0) }] and page.pilgrim == at(2, 0)

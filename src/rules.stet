@@ -1,0 +1,120 @@
+// The rules of a turn, as terms for the claims in page.stet. None of this is built. It's written
+// apart from the code that it judges, and calls none of that code's helpers, so that one slip can't
+// change both.
+import ./grid { Direction, Grid, Spot }
+import ./page { Beast, Depth, Move, Page, Report }
+import ./parchment { Age, Parchment, Terrain }
+
+// What the map on top has there, or none at a hole.
+pub spec fn on_top(parchment: Parchment, wear: Grid<Depth>, spot: Spot) -> Terrain? {
+  match wear.at(spot) {
+    0 => parchment.terrain(:surveyors, spot)
+    1 => parchment.terrain(:kings, spot)
+    2 => parchment.terrain(:monks, spot)
+    3 => parchment.terrain(:giants, spot)
+    else => none
+  }
+}
+
+// Whether one of these beasts is awake on that cell.
+pub spec fn is_held(beasts: [Beast], wear: Grid<Depth>, spot: Spot) -> Bool {
+  any beast in beasts { beast.spot == spot and Int(beast.age) == wear.at(spot) }
+}
+
+pub spec fn report_of(page: Page, move: Move) -> Report {
+  if page.outcome != :walking { return :refused(:page_over) }
+
+  match move {
+    :step(direction) => report_of_step(page, direction)
+    :turn(_) => :turned
+    :scrape => report_of_scrape(page)
+    :wait => :waited
+  }
+}
+
+pub spec fn report_of_step(page: Page, direction: Direction) -> Report {
+  target = page.pilgrim.next(direction) else return :refused(:edge)
+  ground = on_top(page.parchment, page.wear, target) else return :refused(:page_over)
+  match ground {
+    :lake | :forest | :crag | :wall => :refused(:blocked(ground))
+    :river(flow) if target.next(flow) == page.pilgrim => :refused(:upstream)
+    _ if is_held(page.beasts, page.wear, target) => :refused(:beast_there)
+    :door(twin) if leads_back(page, twin, target) => :used_door
+    else => :walked
+  }
+}
+
+// Whether `twin` shows the other end of `door`, on the same map.
+spec fn leads_back(page: Page, twin: Spot, door: Spot) -> Bool {
+  page.wear.at(twin) == page.wear.at(door)
+    and on_top(page.parchment, page.wear, twin) == :door(door)
+}
+
+spec fn report_of_scrape(page: Page) -> Report {
+  target = page.pilgrim.next(page.facing) else return :refused(:edge)
+  if is_held(page.beasts, page.wear, target) { return :refused(:beast_there) }
+  if page.scrapes_left > 0 { :scraped } else { :refused(:no_scrapes_left) }
+}
+
+// Where a step leaves her, before any river has carried her.
+pub spec fn end_of_step(page: Page, direction: Direction) -> Spot {
+  target = page.pilgrim.next(direction) else return page.pilgrim
+  match (report_of_step(page, direction), on_top(page.parchment, page.wear, target)) {
+    (:walked, _) => target
+    (:used_door, some(:door(twin))) => twin
+    else => page.pilgrim
+  }
+}
+
+// Where she is, and which way she faces.
+pub spec data Stance { spot: Spot, facing: Direction }
+
+// Where a ride of at most `cells` sets her down.
+pub spec fn carried(parchment: Parchment, wear: Grid<Depth>, from: Stance, cells: Int) -> Stance {
+  decreases cells
+
+  if cells > 0
+      and on_top(parchment, wear, from.spot) is some(:river(flow))
+      and from.spot.next(flow) is some(next)
+      and wear.at(next) == wear.at(from.spot)
+      and on_top(parchment, wear, next) is some(:river(_)) {
+    carried(parchment, wear, Stance { spot: next, facing: flow }, cells - 1)
+  } else {
+    from
+  }
+}
+
+// She acts, and then a river carries her. `wear` is as her act left it, so a scrape that breaks a
+// dam sets her moving in the same turn.
+pub spec fn stance_after(page: Page, move: Move, wear: Grid<Depth>) -> Stance {
+  acted = match move {
+    :step(facing) if page.outcome == :walking => Stance { spot: end_of_step(page, facing), facing }
+    :turn(facing) if page.outcome == :walking => Stance { spot: page.pilgrim, facing }
+    else => Stance { spot: page.pilgrim, facing: page.facing }
+  }
+
+  if goes_on(page, move) { carried(page.parchment, wear, acted, grid.cell_count) } else { acted }
+}
+
+// Whether the rivers and the beasts get their turn. They don't if her move took no time, or has
+// already won the page or torn it.
+pub spec fn goes_on(page: Page, move: Move) -> Bool {
+  match (report_of(page, move), move) {
+    (:turned | :refused(_), _) => false
+    (:scraped, _) =>
+      page.pilgrim.next(page.facing) is some(target) and page.wear.at(target) < Int(Age.giants)
+    (_, :step(direction)) =>
+      on_top(page.parchment, page.wear, end_of_step(page, direction)) != :shrine
+    else => true
+  }
+}
+
+// Each beast has stayed, or has gone one step between two exposed cells of its own age.
+pub spec fn follow_their_age(before: [Beast], after: [Beast], wear: Grid<Depth>) -> Bool {
+  after.size == before.size and every i in 0..before.size {
+    (from, to, depth) = (before[i].spot, after[i].spot, Int(before[i].age))
+    is_one_step = (from.x - to.x).abs() + (from.y - to.y).abs() == 1
+    after[i].age == before[i].age
+      and (to == from or (is_one_step and wear.at(from) == depth and wear.at(to) == depth))
+  }
+}
