@@ -46,12 +46,8 @@ pub type Page {
   claim if @outcome == :arrived { exposed(@parchment, @wear, @pilgrim) == :shrine }
   // A beast keeps to its own map's dry land, and is never scraped away.
   claim every beast in @beasts { is_at_home(@parchment, @wear, beast) }
-  // She's only ever caught by a beast of the age that she stands on.
-  claim if @outcome == :caught {
-    any beast in @beasts {
-      beast.spot == @pilgrim and Int(beast.age) == @wear.at(@pilgrim)
-    }
-  }
+  // A beast that's awake on her cell has caught her, and nothing else can.
+  claim (@outcome == :caught) == rules.is_held(@beasts, @wear, @pilgrim)
 
 // `wear` has the patches that earlier hands have scraped.
 pub fn Page.new(
@@ -64,6 +60,7 @@ pub fn Page.new(
   require exposed(parchment, wear, start) is some(ground) and ground.bears_pilgrim()
   require wear.rows.all(row => row.all(depth => depth < hole))
   require beasts.all(beast => is_at_home(parchment, wear, beast))
+  require beasts.all(beast => beast.spot != start or Int(beast.age) != wear.at(start))
 
   Page { parchment: Frozen.of(parchment), wear, scrapes_left: allowance, beasts, pilgrim: start }
 }

@@ -113,6 +113,10 @@ test "an exposed beast wakes, and gives her one move to get away" {
   expect after(page, "szzzz").outcome == :walking
 }
 
+test "a beast asleep under her start doesn't catch her" {
+  expect after(sketch([".", "B"]), "zzzz").outcome == :walking
+}
+
 test "a beast moves every other turn" {
   page = sketch([".....B"])
   expect ["z", "zz", "zzz", "zzzz"].map(moves => after(page, moves).beasts[0].spot.x)
