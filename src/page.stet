@@ -1,7 +1,7 @@
 // A page in play, and the rules for each move. This module knows nothing about the screen.
 import ./grid { Direction, Grid, Spot }
 import ./parchment { Age, Parchment, Terrain, age_count }
-import ./rules { Stance, carried, follow_their_age }
+import ./rules { Stance, carried, follow_their_age, have_stirred, have_warned, hunted }
 
 // How many layers have been scraped off a cell. With all of them gone, it's a hole.
 pub type Depth = u8 where it <= hole
@@ -45,7 +45,10 @@ pub type Page {
   // A page is only won at the shrine.
   claim if @outcome == :arrived { exposed(@parchment, @wear, @pilgrim) == :shrine }
   // A beast keeps to its own map's dry land, and is never scraped away.
-  claim every beast in @beasts { is_at_home(@parchment, @wear, beast) }
+  claim every beast in @beasts {
+    @parchment.terrain(beast.age, beast.spot) is :meadow | :orchard | :road
+      and @wear.at(beast.spot) <= Int(beast.age)
+  }
   // A beast that's awake on her cell has caught her, and nothing else can.
   claim (@outcome == :caught) == rules.is_held(@beasts, @wear, @pilgrim)
 
@@ -109,6 +112,19 @@ pub fn Page.play(edit self, move: Move) -> Report {
 
   // She ends up exactly where her step, a door and then a river take her.
   claim @stance() == rules.stance_after(old self, move, @wear)
+
+  // Then the beasts move, towards where the river has left her, and over the ground as it now is.
+  claim if rules.goes_on(old self, move) {
+    @beasts == hunted(@parchment, @wear, old @beasts, @pilgrim, 0)
+  } else {
+    @beasts == old @beasts
+  }
+
+  // No beast moves without warning, and none that's exposed sleeps through a turn.
+  claim have_warned(old @beasts, @beasts)
+  claim if result is :walked | :used_door | :scraped | :waited and @outcome == :walking {
+    have_stirred(old @beasts, @beasts, @wear)
+  }
 
   // A step onto the shrine wins the page, and nothing else does.
   claim if old @outcome == :walking {
@@ -210,8 +226,14 @@ fn Page.move_beasts(edit self) {
   proved require @outcome is :walking
   claim follow_their_age(old @beasts, @beasts, @wear)
   claim @outcome is :walking | :caught
+  claim @beasts == hunted(@parchment, @wear, old @beasts, @pilgrim, 0)
+  claim have_warned(old @beasts, @beasts)
+  claim if @outcome == :walking { have_stirred(old @beasts, @beasts, @wear) }
 
+  spec end = hunted(@parchment, @wear, @beasts, @pilgrim, 0)
   for i in 0..@beasts.size {
+    invariant end == hunted(@parchment, @wear, @beasts, @pilgrim, i)
+
     beast = @beasts[i]
     if not @is_awake(beast) { continue }
     if not beast.is_crouched {
@@ -228,6 +250,8 @@ fn Page.move_beasts(edit self) {
 
 // A beast only goes straight for her, so it can be lured into a corner.
 fn Page.spring_target(self, beast: Beast) -> Spot? {
+  claim result == rules.spring_of(@parchment, @wear, @beasts, @pilgrim, beast)
+
   for direction in beast.spot.directions_to(@pilgrim) {
     target = beast.spot.next(direction) else continue
     is_own_land =

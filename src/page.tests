@@ -146,6 +146,29 @@ test "a beast takes the longer way first, and the other if that's shut" {
   expect after(sketch(["../.^/.B"]), "zz").beasts[0].spot == at(0, 2)
 }
 
+test "a beast springs towards where the river has left her" {
+  page = after(sketch([".>>>>/^.B.^"]), "ze")
+  expect page.pilgrim == at(4, 0) and page.beasts[0].spot == at(3, 1)
+}
+
+test "she breaks a dam, the river carries her and a beast follows, all in one turn" {
+  dammed = after(sketch([".~~~~/", "^>>>>/^.B.^"], worn: "01011/01110"), "e")
+  expect dammed.pilgrim == at(1, 0) and dammed.beasts[0].is_crouched
+
+  page = after(dammed, "x")
+  expect page.pilgrim == at(4, 0) and page.beasts[0].spot == at(3, 1)
+}
+
+test "the beasts don't move once she has won the page or torn it" {
+  crouched = after(sketch([".+/../.B"], worn: "00/30"), "z")
+  page = after(crouched, each("e", "Sx"))
+  expect page.outcome is :arrived | :torn and page.beasts == crouched.beasts
+}
+
+test "in a tie, a beast goes east or west" {
+  expect after(sketch(["../.B"]), "zz").beasts[0].spot == at(0, 1)
+}
+
 test "beasts don't share a cell" {
   expect after(sketch([".~B.B"]), "zzzzzz").beasts.map(beast => beast.spot.x) == [2, 3]
 }

@@ -32,7 +32,7 @@ pub spec fn report_of(page: Page, move: Move) -> Report {
   }
 }
 
-pub spec fn report_of_step(page: Page, direction: Direction) -> Report {
+spec fn report_of_step(page: Page, direction: Direction) -> Report {
   target = page.pilgrim.next(direction) else return :refused(:edge)
   ground = on_top(page.parchment, page.wear, target) else return :refused(:page_over)
   match ground {
@@ -57,7 +57,7 @@ spec fn report_of_scrape(page: Page) -> Report {
 }
 
 // Where a step leaves her, before any river has carried her.
-pub spec fn end_of_step(page: Page, direction: Direction) -> Spot {
+spec fn end_of_step(page: Page, direction: Direction) -> Spot {
   target = page.pilgrim.next(direction) else return page.pilgrim
   match (report_of_step(page, direction), on_top(page.parchment, page.wear, target)) {
     (:walked, _) => target
@@ -117,4 +117,92 @@ pub spec fn follow_their_age(before: [Beast], after: [Beast], wear: Grid<Depth>)
     after[i].age == before[i].age
       and (to == from or (is_one_step and wear.at(from) == depth and wear.at(to) == depth))
   }
+}
+
+// Only a beast that was crouched has moved.
+pub spec fn have_warned(before: [Beast], after: [Beast]) -> Bool {
+  after.size == before.size
+    and every i in 0..before.size { before[i].is_crouched or after[i].spot == before[i].spot }
+}
+
+// Each beast that's exposed has sprung, or is crouched to.
+pub spec fn have_stirred(before: [Beast], after: [Beast], wear: Grid<Depth>) -> Bool {
+  after.size == before.size and every i in 0..before.size {
+    if wear.at(before[i].spot) == Int(before[i].age) {
+      after[i].is_crouched or after[i].spot != before[i].spot
+    }
+  }
+}
+
+// The beasts from `first` on take their turns in order, until one of them has her.
+pub spec fn hunted(
+  parchment: Parchment,
+  wear: Grid<Depth>,
+  beasts: [Beast],
+  pilgrim: Spot,
+  first: Int,
+) -> [Beast] {
+  decreases beasts.size - first
+
+  if first < 0 or first >= beasts.size or is_held(beasts, wear, pilgrim) { return beasts }
+
+  moved = beast_after(parchment, wear, beasts, pilgrim, beasts[first])
+  hunted(parchment, wear, beasts.with_item_at(first, moved), pilgrim, first + 1)
+}
+
+// A covered beast sleeps. An exposed one crouches, and in its next turn springs one cell closer to
+// her: the longer way if it can, and east or west in a tie. If both ways are shut, it stays
+// crouched.
+spec fn beast_after(
+  parchment: Parchment,
+  wear: Grid<Depth>,
+  beasts: [Beast],
+  pilgrim: Spot,
+  beast: Beast,
+) -> Beast {
+  if wear.at(beast.spot) != Int(beast.age) { return beast }
+
+  if beast.is_crouched and spring_of(parchment, wear, beasts, pilgrim, beast) is some(spot) {
+    Beast { ..beast, spot, is_crouched: false }
+  } else {
+    Beast { ..beast, is_crouched: true }
+  }
+}
+
+pub spec fn spring_of(
+  parchment: Parchment,
+  wear: Grid<Depth>,
+  beasts: [Beast],
+  pilgrim: Spot,
+  beast: Beast,
+) -> Spot? {
+  (dx, dy) = (pilgrim.x - beast.spot.x, pilgrim.y - beast.spot.y)
+  across = if dx == 0 {
+    none
+  } else {
+    landing(parchment, wear, beasts, beast, if dx > 0 { :east } else { :west })
+  }
+
+  along = if dy == 0 {
+    none
+  } else {
+    landing(parchment, wear, beasts, beast, if dy > 0 { :south } else { :north })
+  }
+
+  if dx.abs() >= dy.abs() { across else along } else { along else across }
+}
+
+// The next cell that way, if it's exposed dry land of the beast's own age with no beast on it.
+spec fn landing(
+  parchment: Parchment,
+  wear: Grid<Depth>,
+  beasts: [Beast],
+  beast: Beast,
+  direction: Direction,
+) -> Spot? {
+  spot = try beast.spot.next(direction)
+  is_open = wear.at(spot) == Int(beast.age)
+    and on_top(parchment, wear, spot) is some(:meadow | :orchard | :road)
+    and not is_held(beasts, wear, spot)
+  if is_open { spot } else { none }
 }
