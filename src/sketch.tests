@@ -1,5 +1,6 @@
-// Builds small pages for tests, from a few characters for each map.
-import ./grid { Grid, Spot }
+// Builds pages for tests, from a few characters for each map or at random.
+import random
+import ./grid { Direction, Grid, Spot }
 import ./page { Beast, Depth, Move, Page }
 import ./parchment { Age, Parchment, Terrain }
 
@@ -43,6 +44,42 @@ pub fn sketch(maps: [Str], worn: Str = "", allowance: Size = 9) -> Page {
 
   Page.new(parchment, wear, beasts, at(0, 0), allowance)
 }
+
+// A page with anything anywhere, and far more beasts and doors than a book has.
+pub fn jumble(seed: u32) -> Page {
+  var rng = random.new(seed), parchment = Parchment.filled(:crag)
+  var wear = Grid.filled<Depth>(0), beasts = List<Beast>()
+  for spot in grid.all_spots {
+    wear.set(spot, Depth(max(rng.between(-1, 3), 0)))
+    for age in Age.all {
+      parchment.draw(age, spot, scenery[rng.below(scenery.size)])
+      if rng.chance(0.5) { parchment.ink_heavily(age, spot) }
+    }
+  }
+
+  for age in Age.all {
+    for ends in rng.sample(grid.all_spots, 16).chunks(2) {
+      parchment.draw(age, ends[0], :door(ends[1]))
+      parchment.draw(age, ends[1], :door(ends[0]))
+    }
+  }
+
+  [start, shrine] = rng.sample(grid.all_spots, 2) else panic("a page has two cells")
+  for age in Age.all {
+    parchment.draw(age, start, :meadow)
+    parchment.draw(age, shrine, :shrine)
+    for spot in rng.sample(grid.all_spots, 60) {
+      is_bed = wear.at(spot) <= Int(age) and parchment.terrain(age, spot).bears_beast()
+      if is_bed and spot != start { beasts.push(Beast { age, spot }) }
+    }
+  }
+
+  Page.new(parchment, wear, beasts, start, 9)
+}
+
+// Every terrain but a door and the shrine.
+pub const scenery: List<Terrain> =
+  ".o=~f#^".char_list().map(terrain_for) + Direction.all.map(flow => Terrain.river(flow))
 
 fn marks(map: Str) -> List<(Spot, Char)> {
   var found = List<(Spot, Char)>()

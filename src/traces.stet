@@ -12,8 +12,12 @@ pub fn reading(page: Page, age: Age, spot: Spot) -> Reading {
     terrain == page.parchment.terrain(age, spot)
   }
 
-  claim (result is :exposed(_)) == (page.age_at(spot) == age)
+  claim (result is :exposed(_)) == (page.wear.at(spot) == Int(age))
+  claim (result is :scraped_away) == (page.wear.at(spot) > Int(age))
   claim if page.wear.at(spot) + 1 == Int(age) { result is :faint(_) }
+  claim if page.wear.at(spot) + 1 < Int(age) {
+    (result is :faint(_)) == page.parchment.has_heavy_ink(age, spot)
+  }
 
   layers_over = Int(age) - page.wear.at(spot)
   terrain = page.parchment.terrain(age, spot)
@@ -27,6 +31,14 @@ pub fn reading(page: Page, age: Age, spot: Spot) -> Reading {
 
 // A sleeping beast shows wherever the ground that it lies on does, so it never takes her unawares.
 pub fn sleeper(page: Page, age: Age, spot: Spot) -> Beast? {
+  claim if result is some(beast) {
+    page.beasts.has(beast) and beast.spot == spot and beast.age == age
+  }
+
+  claim (result is not none)
+    == (reading(page, age, spot) is :faint(_)
+      and any beast in page.beasts { beast.spot == spot and beast.age == age })
+
   if reading(page, age, spot) is not :faint(_) { return none }
   page.beasts.first_where(beast => beast.spot == spot and beast.age == age)
 }
