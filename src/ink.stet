@@ -106,18 +106,20 @@ fn map_glyph(parchment: Parchment, age: Age, spot: Spot) -> Text {
   road_glyph(joins[0], joins[1], joins[2], joins[3])
 }
 
-// The two ends of a door share a number. A map's doors are counted in reading order.
+// The two ends of a door share a number. A map's doors are counted in reading order. They're told
+// apart by both ends, since one door may have been drawn over an end of another.
 fn door_number(parchment: Parchment, age: Age, end: Spot, other_end: Spot) -> Int {
-  var first_ends = Set<(Int, Int)>()
+  var doors = Set<(Int, Int)>()
   for spot in grid.all_spots {
-    if parchment.terrain(age, spot) is :door(twin) { first_ends.add(first_end(spot, twin)) }
+    if parchment.terrain(age, spot) is :door(twin) { doors.add(in_reading_order(spot, twin)) }
   }
 
-  first_ends.count(place => place <= first_end(end, other_end))
+  doors.count(ends => ends <= in_reading_order(end, other_end))
 }
 
-fn first_end(a: Spot, b: Spot) -> (Int, Int) {
-  if (a.y, a.x) < (b.y, b.x) { (a.y, a.x) } else { (b.y, b.x) }
+fn in_reading_order(a: Spot, b: Spot) -> (Int, Int) {
+  (one, other) = (a.y * grid.width + a.x, b.y * grid.width + b.x)
+  (min(one, other), max(one, other))
 }
 
 // What she can't cross is shaded, so that the open ground stands out.

@@ -1,3 +1,4 @@
+import ./book
 import ./sketch { after, at, sketch }
 
 fn row(page: Page, y: Int, cells: Int) -> Text {
@@ -47,4 +48,30 @@ test "the two ends of a door have the same number, and other doors don't" {
 
   ends = [at(1, 0), at(5, 5), at(2, 2), at(3, 0)]
   expect ends.map(spot => map_glyph(parchment, :kings, spot)) == ["∩1", "∩1", "∩2", "∩2"]
+}
+
+test "two doors share a number only if each leads to the other" (seed: u32) {
+  check_door_numbers(sketch.jumble(seed).parchment)
+}
+
+// On this page, the route's door was drawn over one end of the Monks' older one.
+test "a door that has lost its twin doesn't take the number of the door that replaced it" {
+  parchment = book.make_puzzle(395, 3).page.parchment
+  expect parchment.terrain(:monks, at(18, 4)) == :door(at(14, 1))
+  expect parchment.terrain(:monks, at(14, 1)) == :door(at(11, 5))
+  check_door_numbers(parchment)
+}
+
+fn check_door_numbers(parchment: Parchment) {
+  for age in Age.all {
+    doors = grid.all_spots.filter(spot => parchment.terrain(age, spot) is :door(_))
+    glyphs = doors.map(spot => map_glyph(parchment, age, spot))
+    for i, one in doors {
+      for j, other in doors[..i] {
+        are_twins = parchment.terrain(age, one) == :door(other)
+          and parchment.terrain(age, other) == :door(one)
+        expect (glyphs[i] == glyphs[j]) == are_twins
+      }
+    }
+  }
 }
