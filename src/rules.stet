@@ -57,7 +57,7 @@ spec fn report_of_scrape(page: Page) -> Report {
 }
 
 // Where a step leaves her, before any river has carried her.
-spec fn end_of_step(page: Page, direction: Direction) -> Spot {
+pub spec fn end_of_step(page: Page, direction: Direction) -> Spot {
   target = page.pilgrim.next(direction) else return page.pilgrim
   match (report_of_step(page, direction), on_top(page.parchment, page.wear, target)) {
     (:walked, _) => target
