@@ -8,6 +8,7 @@ import ./page { Beast, Move, Page }
 import ./parchment { Age }
 import ./route { Route }
 import ./shortcuts
+import ./tolls
 
 // A page as it begins, and moves that win it.
 pub data Puzzle { page: Page, solution: List<Move> }
@@ -15,12 +16,17 @@ pub data Puzzle { page: Page, solution: List<Move> }
 pub fn make_puzzle(seed: u32, number: PageNumber) -> Puzzle {
   claim guide.wins(result.page, result.solution)
 
+  // Every way to win needs a scrape, and spends all of the allowance but what's to spare.
+  claim result.page.scrapes_left > chapter(number).spare_scrapes
+    and tolls.costs_at_least(result.page, result.page.scrapes_left - chapter(number).spare_scrapes)
+
+  plan = chapter(number)
   var rng = random.stream(seed, number)
   loop {
-    if draft(edit rng, chapter(number)) is some(puzzle)
-        and guide.wins(puzzle.page, puzzle.solution) {
-      return puzzle
-    }
+    puzzle = draft(edit rng, plan) else continue
+    cost = puzzle.page.scrapes_left - plan.spare_scrapes
+    is_tight = cost > 0 and tolls.costs_at_least(puzzle.page, cost)
+    if is_tight and guide.wins(puzzle.page, puzzle.solution) { return puzzle }
   }
 }
 

@@ -74,6 +74,26 @@ test "no page can be won without scraping, even with no beasts" (seed: u32, numb
   }
 }
 
+// `make_puzzle` would quietly throw such a draft away, so this looks at the drafts themselves.
+test "no draft of any page has a way that's cheaper than its route" (seed: u32) {
+  set_time_limit(120s)  // Each case drafts a whole book.
+  var rng = random.new(seed)
+  for number in 1..=chapters.page_count {
+    puzzle = draft(edit rng, chapter(number)) else continue
+    cost = puzzle.page.scrapes_left - chapter(number).spare_scrapes
+    expect cost > 0 and tolls.costs_at_least(puzzle.page, cost)
+    expect tolls.wins_for_less(puzzle.page, puzzle.solution, cost + 1)
+  }
+}
+
+// A map that's held to the light shows the shrine even where its own ink is too faint.
+test "all four maps draw one shrine, in the same place" (seed: u32, number: PageNumber) {
+  parchment = make_puzzle(seed, number).page.parchment
+  shrines =
+    Age.all.map(age => grid.all_spots.filter(spot => parchment.terrain(age, spot) is :shrine))
+  expect shrines[0].size == 1 and shrines.all(spots => spots == shrines[0])
+}
+
 test "most seeds need only a few drafts, even for the last page" {
   var rng = random.new(0)
   drafts = List.filled_by(100, _ => draft(edit rng, chapter(chapters.page_count)))
