@@ -6,26 +6,32 @@
 - Does a river flow where it's still covered? The spec says that exposed rivers flow, so here it
   doesn't: later ink dams it.
 - The spec gives the pilgrim no goal. Here it's a shrine, which all four maps draw in one place.
+- What should two rivers do where they meet head on, or make a ring? Some pages have such a place.
+  Here she goes to and fro, or round, for as many cells as the page has, and is then set down.
 
 ## Rules that must always hold
 1. A scrape takes exactly one layer off the one cell ahead of her, and costs exactly one of the
    allowance. Nothing else wears the page or spends the allowance.
 2. Scraping the last layer leaves a hole, and a page with a hole in it is never won.
 3. A beast moves only across exposed cells of its own age. So it can't catch her on ground of
-   another age, and a covered beast stays where it is.
+   another age, and a covered beast stays where it is. One that's awake on her cell has caught her.
 4. She never stands in a lake, a forest, a crag, a wall or a hole, wherever a river or a door
    takes her.
-5. Every page can be won within its allowance, and none can be won without scraping.
-6. The traces never lie, and they show all the ground that the page's route needs.
+5. Every page can be won within its allowance, and none can be won without scraping, or for less
+   than its route costs.
+6. The traces never lie, on the surface, against the light or in the margin, and they show all the
+   ground that the page's route needs.
 7. Taking a move back puts everything exactly as it was.
+8. An exposed river flows, and an exposed beast wakes, in the turn that exposes it.
 
 ## Other rules that a player would notice
 - A step, a scrape or a wait takes a turn. Turning, studying and a refused move take none.
 - In a turn she acts, then a river carries her, and then the beasts move.
 - A river carries her until the next cell isn't exposed river of the same age. She stays in the
   water there, and can scrape or step out. She can't step into a river against its flow.
-- A door takes her to its twin when she steps on it, if both ends are exposed. Otherwise it's
-  ordinary ground.
+- A door takes her to its twin when she steps on it, if both ends are exposed on the same map.
+  Otherwise it's ordinary ground.
+- Within a map, only twins share a number. A door whose twin has been drawn over never opens.
 - A beast crouches for one turn and springs in the next, so one that has just woken gives her a
   move. It only steps closer to her, the longer way first, and east or west in a tie. If it can't,
   it stays crouched.

@@ -31,28 +31,46 @@ tint. Nothing is saved, so note the seed and the page if you want to come back.
 - A scrape takes exactly one layer off the cell ahead and costs exactly one. No other move wears
   the page or spends the allowance. While the page is in play, a scrape is refused only at its edge,
   at a beast that's awake, or when none are left.
-- A page with a hole is lost, and only a hole tears it. A page is won only at the shrine.
-- In a turn, a beast stays put or goes one step between two exposed cells of its own age. It
-  catches her only on ground of that age.
+- A step takes her one cell that way. While the page is in play, it's refused only at the edge, at
+  ground that she can't cross, against a river's flow or at a beast that's awake. A door takes her
+  to its twin exactly when both ends are exposed, on the same map.
+- An exposed river carries her until the next cell isn't exposed river of its age. If it runs in a
+  ring, she's set down after as many cells as the page has.
 - She never stands in a lake, a forest, a crag, a wall or a hole.
-- What can be read of a covered cell is what's really there, and the next layer down can always be
-  read. Drawing it on the screen is only tested.
+- In a turn she acts, then a river carries her, and then the beasts move. Turning and refused moves
+  give neither any time.
+- A covered beast stays put. An exposed one crouches, and in its next turn springs one cell closer
+  to her if it can, the longer way first, and only onto free, exposed, dry land of its own age.
+  She's caught exactly when a beast is awake on her cell.
+- A page with a hole is lost, and only a hole tears it. A step onto the shrine wins the page, and
+  nothing else does.
+- What can be read of a covered cell is what's really there. That's the next layer down and any
+  heavy ink below it, with any beast asleep on them. The proof stops before the drawing.
 - Every move that does more than turn her is recorded, and undo brings back exactly the page that
   was recorded last.
 
-**Checked each time a page is made:** its route is played through, beasts and all, and the page is
-only used if that wins it within the allowance. That a good page is found quickly is only tested.
+These cover the calls that return. It isn't proved that the game never panics.
 
-**Only tested:** walking, where rivers and doors take her, and which way a beast chooses to go; that
-no page can be won without scraping, or for less than its route costs; that all of the route's
-ground shows from the start; and the keys and the screen. test/run.stet plays a whole book in the
-built program.
+**Checked each time a page is made,** and the page is thrown away if it fails:
+- Its route is played through, beasts and all, and has to win within the allowance.
+- It can't be won without scraping, or for less than its route costs. It's proved that if a page
+  passes this check, no list of moves wins it for less.
+
+**Only tested:**
+- What's drawn. The tests read the marks of every cell off the screen in all four views, with the
+  surface's colors and the margin, and compare them with the parchment. They do so on random pages
+  and on each page of one book. Another test shows that only twin doors share a number.
+- That all of the route's ground shows from the start, that all four maps have the shrine in one
+  place, and that a good page is found quickly.
+- The keys and the news. test/run.stet plays a whole book in the built program.
 
 ## Where things are
 
 | In src/ | |
 |-|-|
 | grid, parchment, page, traces | The rules |
+| rules | A turn, stated again for the claims that judge page |
+| tolls, proofs/tolls | The check that a page can't be won cheaply, and its proof |
 | landscape, route, shortcuts, guide | Draw four maps, lay a route, close cheaper ways, and find the moves |
 | chapters, book | What each page asks, and making it |
 | app, news, ink, screen, view, main | The sitting, its words, its look and its keys |
