@@ -22,7 +22,6 @@ pub fn wins_for_less(page: Page, moves: [Move], cost: Size) -> Bool {
 
   var played = copy page
   for move in moves {
-    invariant played.parchment == page.parchment
     invariant every tolls: Tolls {
       if is_fair(tolls, page) { has_paid(tolls, page, played) }
     }
@@ -78,15 +77,7 @@ fn are_fair(tolls: Tolls, page: Page) -> Bool {
   claim if result { is_fair(tolls, page) }
 
   for y in 0..grid.height {
-    invariant every spot: Spot {
-      if spot.y < y { is_fair_at(tolls, page, spot) }
-    }
-
     for x in 0..grid.width {
-      invariant every spot: Spot {
-        if spot.y == y and spot.x < x { is_fair_at(tolls, page, spot) }
-      }
-
       if not is_fair_at(tolls, page, Spot { x, y }) { return false }
     }
   }

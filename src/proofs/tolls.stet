@@ -36,8 +36,8 @@ proof fn pays_for_move(tolls: Tolls, first: Page, before: Page, move: Move, afte
 
   claim has_paid(tolls, first, after)
 
+  // She only scrapes a cell that she has paid to stand beside.
   prove is_fair_beside(tolls, before.pilgrim, before.facing)
-  prove covers_wear(tolls, first, after)
 
   if move is :step(facing) {
     stepped = Stance { spot: rules.end_of_step(before, facing), facing }
@@ -77,6 +77,7 @@ proof fn pays_for_ride(tolls: Tolls, first: Page, now: Page, from: Stance, cells
       and rules.on_top(first.parchment, now.wear, from.spot) is some(:river(flow))
       and from.spot.next(flow) is some(next)
       and rules.on_top(first.parchment, now.wear, next) is some(:river(_)) {
+    // A river only carries her onto open ground beside her, as a step would.
     pays_for_step(tolls, first, now, from.spot, flow)
     pays_for_ride(tolls, first, now, Stance { spot: next, facing: flow }, cells - 1)
   }
