@@ -53,8 +53,9 @@ These cover the calls that return. It isn't proved that the game never panics.
 
 **Checked each time a page is made,** and the page is thrown away if it fails:
 - Its route is played through, beasts and all, and has to win within the allowance.
-- It can't be won without scraping, or for less than its route costs. It's proved that if a page
-  passes this check, no list of moves wins it for less.
+- It can't be won without scraping, or with more scrapes left than that page is meant to spare.
+  It's proved that if a page passes this check, no list of moves does so. That the route spends
+  exactly the rest, and so is a cheapest way, is only tested.
 
 **Only tested:**
 - What's drawn. The tests read the marks of every cell off the screen in all four views, with the
