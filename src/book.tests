@@ -1,4 +1,4 @@
-import ./sketch { at, sketch }
+import ./sketch { after, at, sketch }
 import ./traces
 
 test "a page is won by its solution, with no move refused" (seed: u32, number: PageNumber) {
@@ -98,4 +98,13 @@ test "most seeds need only a few drafts, even for the last page" {
   var rng = random.new(0)
   drafts = List.filled_by(100, _ => draft(edit rng, chapter(chapters.page_count)))
   expect drafts.count(puzzle => puzzle is not none) >= 15
+}
+
+// The route's river runs north here, and ends where the Kings had drawn another that runs south.
+test "she comes to rest at a river's end, so two scrapes wear one cell" {
+  ridden = after(make_puzzle(28, 2).page, "eeeessxsx")
+  expect ridden.pilgrim == at(7, 7) and ridden.ahead() == at(7, 6)
+
+  page = after(ridden, "xx")
+  expect page.wear.at(at(7, 6)) == 2 and page.pilgrim == at(7, 7)
 }
