@@ -108,3 +108,18 @@ test "she comes to rest at a river's end, so two scrapes wear one cell" {
   page = after(ridden, "xx")
   expect page.wear.at(at(7, 6)) == 2 and page.pilgrim == at(7, 7)
 }
+
+// Each map is laid bare in turn, since scraping could expose any part of it.
+test "wherever she enters a river, it sets her down at its end" (seed: u32, number: PageNumber) {
+  parchment = make_puzzle(seed, number).page.parchment
+  for age in Age.all {
+    bare = grid.Grid.filled(page.Depth(Int(age)))
+    for entry in grid.all_spots.filter(spot => parchment.terrain(age, spot) is :river(_)) {
+      ridden = after(Page.new(parchment, bare, [], entry, 0), "z")
+      :river(flow) = parchment.terrain(age, ridden.pilgrim) else panic("she stays in the water")
+      if ridden.pilgrim.next(flow) is some(downstream) {
+        expect parchment.terrain(age, downstream) is not :river(_)
+      }
+    }
+  }
+}
