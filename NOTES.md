@@ -6,8 +6,6 @@
 - Does a river flow where it's still covered? The spec says that exposed rivers flow, so here it
   doesn't: later ink dams it.
 - The spec gives the pilgrim no goal. Here it's a shrine, which all four maps draw in one place.
-- What should two rivers do where they meet head on, or make a ring? Some pages have such a place.
-  Here she goes to and fro, or round, for as many cells as the page has, and is then set down.
 
 ## Rules that must always hold
 1. A scrape takes exactly one layer off the one cell ahead of her, and costs exactly one of the
@@ -23,6 +21,7 @@
    ground that the page's route needs.
 7. Taking a move back puts everything exactly as it was.
 8. An exposed river flows, and an exposed beast wakes, in the turn that exposes it.
+9. Every river on a page has an end. None meets another head on, or runs in a ring.
 
 ## Other rules that a player would notice
 - A step, a scrape or a wait takes a turn. Turning, studying and a refused move take none.

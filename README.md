@@ -34,8 +34,8 @@ tint. Nothing is saved, so note the seed and the page if you want to come back.
 - A step takes her one cell that way. While the page is in play, it's refused only at the edge, at
   ground that she can't cross, against a river's flow or at a beast that's awake. A door takes her
   to its twin exactly when both ends are exposed, on the same map.
-- An exposed river carries her until the next cell isn't exposed river of its age. If it runs in a
-  ring, she's set down after as many cells as the page has.
+- An exposed river carries her until the next cell isn't exposed river of its age, if the river
+  has an end. That every river in a book has one is only tested.
 - She never stands in a lake, a forest, a crag, a wall or a hole.
 - In a turn she acts, then a river carries her, and then the beasts move. Turning and refused moves
   give neither any time.

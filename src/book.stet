@@ -41,6 +41,8 @@ fn draft(edit rng: Rng, plan: Chapter) -> Puzzle? {
 
   scrapes = planned.scrapes()
   beasts = planned.beasts() + rng.sample(beds_beside(land, planned), plan.sleepers)
+  route.end_circling_rivers(edit land, planned)
+
   allowance = scrapes.size + plan.spare_scrapes
   page = Page.new(land.parchment, land.wear, beasts, planned.start(), allowance)
   if not planned.beasts().is_empty() and not beasts_matter(page, scrapes) { return none }

@@ -100,7 +100,7 @@ test "most seeds need only a few drafts, even for the last page" {
   expect drafts.count(puzzle => puzzle is not none) >= 15
 }
 
-// The route's river runs north here, and ends where the Kings had drawn another that runs south.
+// The route's river runs north here, and its outflow was drawn south, straight back into it.
 test "she comes to rest at a river's end, so two scrapes wear one cell" {
   ridden = after(make_puzzle(28, 2).page, "eeeessxsx")
   expect ridden.pilgrim == at(7, 7) and ridden.ahead() == at(7, 6)

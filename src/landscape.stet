@@ -99,6 +99,18 @@ pub fn Landscape.draw_river(edit self, age: Age, course: [Spot]) {
   }
 }
 
+// Whether the water that leaves this cell comes round to it again.
+pub fn Landscape.flows_back_to(self, age: Age, source: Spot) -> Bool {
+  var at = source
+  for _ in 0..grid.cell_count {
+    :river(flow) = @parchment.terrain(age, at) else return false
+    at = at.next(flow) else return false
+    if at == source { return true }
+  }
+
+  false
+}
+
 // A yard of three cells by three, with a wall around it.
 pub fn Landscape.draw_prison(edit self, age: Age, center: Spot) {
   @cover(age, square(center, 2), :wall)

@@ -69,6 +69,19 @@ pub fn lay(edit rng: Rng, edit land: Landscape, crossings: [Crossing]) -> Route?
   Route { footholds }
 }
 
+// Rivers that were drawn across each other can meet head on or make a ring, and would never set her
+// down. This ends each such loop in a lake, on a cell that the route doesn't need.
+pub fn end_circling_rivers(edit land: Landscape, route: Route) {
+  for age in Age.all {
+    for spot in grid.all_spots {
+      if land.flows_back_to(age, spot)
+          and not route.footholds.any(hold => hold.spot == spot and hold.age == age) {
+        land.cover(age, [spot], :lake)
+      }
+    }
+  }
+}
+
 fn share_out(edit rng: Rng, cells: Int, meadows: Int) -> List<Int>? {
   if cells < meadows * min_meadow_length { return none }
 
