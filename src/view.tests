@@ -44,6 +44,26 @@ test "a screen of any size shows the map, or says that it's too small" (columns:
   expect screen_after(lakeside(), "", (79, 24)).contains("The map needs 80 by 24.")
 }
 
+test "q quits when the screen is too small and says so, even from the help or the replay" {
+  var app = lakeside(), session = ui.Session.new((80, 24))
+  session.send_keys(each("", "?", "v"))
+  _ = render(edit session, edit app)
+  session.resize((60, 20))
+  expect render(edit session, edit app).contains("q quits")
+
+  session.send_keys("q")
+  _ = render(edit session, edit app)
+  expect session.has_quit()
+}
+
+test "she can't tear a page that the screen is too small to show" {
+  var app = lakeside(), session = ui.Session.new((79, 24))
+  session.send_keys("    ")
+  _ = render(edit session, edit app)
+  session.resize((80, 24))
+  expect render(edit session, edit app) == screen_after(lakeside(), "")
+}
+
 test "a meadow's blank half is still paper" {
   var frame = tui.Frame.new((80, 24))
   screen.draw(edit frame, lakeside(), 0)
