@@ -64,6 +64,29 @@ test "she can't tear a page that the screen is too small to show" {
   expect render(edit session, edit app) == screen_after(lakeside(), "")
 }
 
+// The keys are the ones that the view listens for at full size, so a new one is covered too.
+test "while the screen is too small, nothing happens but quitting" (
+  columns: u8,
+  rows: u8,
+  choices: List<u8>,
+) {
+  var app = lakeside(), session = ui.Session.new((80, 24))
+  _ = render(edit session, edit app)
+  keys = session.active_events().filter(event => event is not :key(:char('q'), _))
+  session.send_keys(each("d", "dd ddd", "?", "v"))
+  _ = render(edit session, edit app)
+  before = app
+
+  session.resize(each((columns % 80, rows), (columns, rows % 24)))
+  for choice in choices { session.send_event(keys[choice % keys.size]) }
+  _ = render(edit session, edit app)
+  expect app == before and not session.has_quit()
+
+  session.send_keys("q")
+  _ = render(edit session, edit app)
+  expect session.has_quit()
+}
+
 test "a meadow's blank half is still paper" {
   var frame = tui.Frame.new((80, 24))
   screen.draw(edit frame, lakeside(), 0)
