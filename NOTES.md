@@ -43,3 +43,4 @@
   to one on the last. With none left she can still walk.
 - Undo has no limit within a page, and also takes back a loss, a win or a restart. Neither it nor
   watching the route costs anything.
+- While the terminal is smaller than 80 by 24, the game waits, and no key but q does anything.

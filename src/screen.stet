@@ -43,13 +43,16 @@ const help = """
   v                      watch the route        q   quit
   """
 
+pub fn fits_in(width: Int, height: Int) -> Bool { width >= columns and height >= rows }
+
+pub fn draw_too_small(edit frame: Frame) {
+  frame.put(0, 0, "The map needs {columns} by {rows}.", Style {})
+  frame.put(0, 1, "This is {frame.columns} by {frame.rows}. q quits.", Style {})
+}
+
 // The game is centered in a larger terminal.
 pub fn draw(edit frame: Frame, app: App, beat: Int) {
-  if frame.columns < columns or frame.rows < rows {
-    frame.put(0, 0, "The map needs {columns} by {rows}.", Style {})
-    frame.put(0, 1, "This is {frame.columns} by {frame.rows}. q quits.", Style {})
-    return
-  }
+  require fits_in(frame.columns, frame.rows)
 
   var desk = Frame.new((columns, rows))
   fill(edit desk)

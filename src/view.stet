@@ -19,6 +19,18 @@ const ripple_beat = 400ms
 
 // This runs again after every key or timer, so it changes the state only inside a handler.
 pub fn show(edit app: App) {
+  ui.with_size((columns, rows) => {
+    if screen.fits_in(columns, rows) { show_game(edit app) } else { show_too_small() }
+  })
+}
+
+// The game waits, so that no scrape is spent on a page that the player can't see.
+fn show_too_small() {
+  ui.canvas((edit frame) => screen.draw_too_small(edit frame))
+  if ui.is_pressed(:char('q')) { ui.quit() }
+}
+
+fn show_game(edit app: App) {
   _ = ui.every("ripple", ripple_beat)  // Its only job is to make the view run again.
   beat = ui.elapsed().ms() / ripple_beat.ms()
   ui.canvas((edit frame) => screen.draw(edit frame, app, beat))
