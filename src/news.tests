@@ -1,5 +1,7 @@
-import ./page { Move }
-import ./sketch { after, sketch }
+import ./grid { Grid }
+import ./page { Depth, Move }
+import ./parchment { Parchment }
+import ./sketch { after, at, sketch }
 
 fn news_of(before: Page, move: Move) -> Text {
   var page = before
@@ -18,4 +20,23 @@ test "each ending says what happened" {
   expect news_of(sketch([".+"], allowance: 1), :step(:east)).contains("1 scrape to spare")
   expect news_of(sketch([".."], worn: "03"), :scrape).contains("a hole in the page")
   expect news_of(after(sketch([".B"]), "z"), :wait) == "The hound has her."
+}
+
+test "a shut door says whether its twin can still be exposed" {
+  covered = after(sketch([".#^~", "^D^D"]), "x")
+  expect news_of(covered, :step(:east)) == "This door is shut, since its twin isn't exposed."
+
+  scraped_away = after(sketch([".#^~", "^D^D"], worn: "0002"), "x")
+  var parchment = Parchment.filled(:meadow)
+  parchment.draw(:surveyors, at(1, 0), :door(at(3, 0)))
+  drawn_over = Page.new(parchment, Grid.filled<Depth>(0), [], at(0, 0), 9)
+  expect news_of(each(scraped_away, drawn_over), :step(:east))
+    == "This door is shut for good, since its twin is gone."
+}
+
+test "what's in her way on the last layer doesn't hint at something beneath" {
+  expect news_of(sketch([".."], worn: "02"), :step(:east))
+    == "She can't cross the crag. It may not always have been there."
+  expect news_of(sketch([".."], worn: "03"), :step(:east))
+    == "She can't cross the crag, and there's nothing beneath it."
 }
