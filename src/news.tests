@@ -1,7 +1,7 @@
-import ./grid { Grid }
+import ./grid { Direction, Grid, Spot }
 import ./page { Depth, Move }
 import ./parchment { Parchment }
-import ./sketch { after, at, sketch }
+import ./sketch { after, at, jumble, sketch }
 
 fn news_of(before: Page, move: Move) -> Text {
   var page = before
@@ -39,4 +39,36 @@ test "what's in her way on the last layer doesn't hint at something beneath" {
     == "She can't cross the crag. It may not always have been there."
   expect news_of(sketch([".."], worn: "03"), :step(:east))
     == "She can't cross the crag, and there's nothing beneath it."
+}
+
+// Whether scraping that cell, to any depth, would let this step take her through a door.
+fn could_open(page: Page, direction: Direction, twin: Spot) -> Bool {
+  for depth in page.wear.at(twin)..4 {
+    var wear = page.wear
+    wear.set(twin, Depth(depth))
+    var scraped = Page.new(page.parchment, wear, [], page.pilgrim, 0)
+    if scraped.play(:step(direction)) is :used_door { return true }
+  }
+
+  false
+}
+
+// Each hint is tried by the game's own rules, for every step from every cell.
+test "the news hints at a scrape exactly where one could help" (seed: u32) {
+  first = jumble(seed)
+  for start in grid.all_spots {
+    if first.ground(start)?.bears_pilgrim() != true { continue }
+
+    before = Page.new(first.parchment, first.wear, [], start, 9)
+    for direction in Direction.all {
+      var page = copy before
+      report = page.play(:step(direction))
+      text = after_move(before, report, page)
+      if report is :refused(:blocked(_)) {
+        expect text.contains("may not always") == (after(page, "x").outcome != :torn)
+      } else if report is :walked and page.ground(page.pilgrim) is some(:door(twin)) {
+        expect text.contains("isn't exposed") == could_open(before, direction, twin)
+      }
+    }
+  }
 }
