@@ -30,7 +30,8 @@
   water there, and can scrape or step out. She can't step into a river against its flow.
 - A door takes her to its twin when she steps on it, if both ends are exposed on the same map.
   Otherwise it's ordinary ground.
-- Within a map, only twins share a number. A door whose twin has been drawn over never opens.
+- Within a map, only twins share a number. A door whose twin has been drawn over or scraped away
+  never opens, and the news says so when she steps on it.
 - A beast crouches for one turn and springs in the next, so one that has just woken gives her a
   move. It only steps closer to her, the longer way first, and east or west in a tie. If it can't,
   it stays crouched.

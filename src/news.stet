@@ -1,4 +1,5 @@
 // Puts what a move did into words.
+import ./grid { Spot }
 import ./page { Page, Refusal, Report }
 
 pub fn after_move(before: Page, report: Report, page: Page) -> Text {
@@ -6,11 +7,11 @@ pub fn after_move(before: Page, report: Report, page: Page) -> Text {
 
   ground = page.ground(page.pilgrim)
   match report {
-    :refused(refusal) => refusal_text(refusal)
+    :refused(refusal) => refusal_text(page, refusal)
     :used_door => "She steps through the door, and out of its twin."
     :scraped => scrape_text(before, page)
     :walked if ground is some(:river(_)) => "The river carries her as far as it's exposed."
-    :walked if ground is some(:door(_)) => "This door is shut, since its twin isn't exposed."
+    :walked if ground is some(:door(twin)) => shut_door_text(page, twin)
     :walked | :waited | :turned => ""
   }
 }
@@ -30,14 +31,26 @@ pub fn of_outcome(page: Page) -> Text {
   }
 }
 
-fn refusal_text(refusal: Refusal) -> Text {
+fn refusal_text(page: Page, refusal: Refusal) -> Text {
   match refusal {
     :page_over => "This page is over."
     :edge => "The parchment ends here."
+    :blocked(terrain) if page.ahead() is some(spot) and page.age_at(spot) == :giants =>
+      "She can't cross the {terrain.noun()}, and there's nothing beneath it."
     :blocked(terrain) => "She can't cross the {terrain.noun()}. It may not always have been there."
     :upstream => "The current is against her."
     :beast_there => "She dares not touch the beast."
     :no_scrapes_left => "Her knife is blunt: there are no scrapes left."
+  }
+}
+
+// The twin of the door that she's on may be covered, or else drawn over or scraped away.
+fn shut_door_text(page: Page, twin: Spot) -> Text {
+  age = page.age_at(page.pilgrim) else panic("she's never in a hole")
+  if page.wear.at(twin) < Int(age) and page.parchment.terrain(age, twin) == :door(page.pilgrim) {
+    "This door is shut, since its twin isn't exposed."
+  } else {
+    "This door is shut for good, since its twin is gone."
   }
 }
 

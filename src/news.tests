@@ -1,6 +1,6 @@
 import ./grid { Direction, Grid, Spot }
 import ./page { Depth, Move }
-import ./parchment { Parchment }
+import ./parchment { Age, Parchment }
 import ./sketch { after, at, jumble, sketch }
 
 fn news_of(before: Page, move: Move) -> Text {
@@ -43,9 +43,12 @@ test "what's in her way on the last layer doesn't hint at something beneath" {
 
 // Whether scraping that cell, to any depth, would let this step take her through a door.
 fn could_open(page: Page, direction: Direction, twin: Spot) -> Bool {
-  for depth in page.wear.at(twin)..4 {
+  for age in Age.all[page.wear.at(twin)..] {
+    // She may be standing on that cell, and no page has her in a lake.
+    if not page.parchment.terrain(age, twin).bears_pilgrim() { continue }
+
     var wear = page.wear
-    wear.set(twin, Depth(depth))
+    wear.set(twin, Depth(Int(age)))
     var scraped = Page.new(page.parchment, wear, [], page.pilgrim, 0)
     if scraped.play(:step(direction)) is :used_door { return true }
   }
