@@ -18,6 +18,15 @@ test "q quits, and the terminal is put back" {
   expect Stdout.out.contains("shrine")
 }
 
+// A slow link, or tmux, can deliver the two keys together.
+test "Esc and a quick second key are both read" {
+  run_as_written()
+  Stdin.after(1s, "1")
+  Stdin.after(2s, "\x1bq")
+  Stdin.after(3s, "\x03")  // This only arrives if the q was lost.
+  expect main() == 0
+}
+
 test "Ctrl-C isn't a success" {
   run_as_written()
   Stdin.after(1s, "\x03")
