@@ -30,6 +30,7 @@ fn run_on_screen(edit app: App) -> ui.Ending {
   palette = terminal.palette(:output)
   options = ui.Options {
     uses_mouse: false,
+    uses_alt: false,  // Esc is a key of its own, however soon another follows it.
     palette: if palette is :ansi16 { :no_color } else { palette },
   }
 
