@@ -4,6 +4,7 @@ import ./chapters { PageNumber, chapter, page_count }
 import ./news
 import ./page { Move, Page }
 import ./parchment { Age }
+import ./rules
 
 // The page's solution, played out on a copy of its own.
 pub data Replay { page: Page, moves_shown: Size = 0 }
@@ -36,6 +37,9 @@ pub fn App.play(edit self, move: Move) {
   claim @past == old @past + [old @page]
     or (@past == old @past and is_only_turned(old @page, @page))
 
+  // Undo has one step to take back for each turn, and none for a move that took no time.
+  claim (@past.size > (old @past).size) == rules.report_of(old @page, move).takes_time()
+
   before = @page
   report = @page.play(move)
   if report != :refused(:page_over) { @news = news.after_move(before, report, @page) }
@@ -67,7 +71,7 @@ pub fn App.undo(edit self) {
 // This can be taken back too, so a slip of the finger loses nothing.
 pub fn App.restart(edit self) {
   claim @page == @puzzle.page
-  claim @page == old @page or @past == old @past + [old @page]
+  claim @past == if @page == old @page { old @past } else { old @past + [old @page] }
 
   if @page != @puzzle.page { @past.push(replace(edit @page, @puzzle.page)) }
   @news = chapter(@number).opening
