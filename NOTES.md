@@ -6,6 +6,13 @@
 - Does a river flow where it's still covered? The spec says that exposed rivers flow, so here it
   doesn't: later ink dams it.
 - The spec gives the pilgrim no goal. Here it's a shrine, which all four maps draw in one place.
+- Should a page have doors that can never open? Over a third have one whose twin was drawn over.
+  Here they stay as decoys, and she only learns it by stepping on one. They could be erased instead.
+- Should q ask first, or print how to come back? It's beside W and A, and nothing is saved, so one
+  slip loses the page in play and takes the seed off the screen. Here it quits at once.
+- Should ages be marked on a terminal with fewer than 256 colors? There the surface doesn't show
+  which age a cell is, though that decides where a beast can go. Here the player has to work it out
+  from the margin, or by holding each map to the light.
 
 ## Rules that must always hold
 1. A scrape takes exactly one layer off the one cell ahead of her, and costs exactly one of the

@@ -46,8 +46,8 @@ tint. Nothing is saved, so note the seed and the page if you want to come back.
   nothing else does.
 - What can be read of a covered cell is what's really there. That's the next layer down and any
   heavy ink below it, with any beast asleep on them. The proof stops before the drawing.
-- Every move that does more than turn her is recorded, and undo brings back exactly the page that
-  was recorded last.
+- The page is recorded before each move that takes a turn, and before a restart that changes it.
+  Undo brings back exactly the page that was recorded last.
 
 These cover the calls that return. It isn't proved that the game never panics.
 
@@ -63,7 +63,8 @@ These cover the calls that return. It isn't proved that the game never panics.
   and on each page of one book. Another test shows that only twin doors share a number.
 - That all of the route's ground shows from the start, that all four maps have the shrine in one
   place, and that a good page is found quickly.
-- The keys and the news. test/run.stet plays a whole book in the built program.
+- The news, and that each key makes its own move and no other. test/run.stet plays a whole book in
+  the built program.
 
 ## Where things are
 
