@@ -1,18 +1,7 @@
 # Notes
 
 ## Open questions about the spec
-- Does a hole lose the page, or only block a cell? The spec asks for a route "without wearing a
-  hole in the page", so here it loses the page. The move can be taken back.
-- Does a river flow where it's still covered? The spec says that exposed rivers flow, so here it
-  doesn't: later ink dams it.
-- The spec gives the pilgrim no goal. Here it's a shrine, which all four maps draw in one place.
-- Should a page have doors that can never open? Over a third have one whose twin was drawn over.
-  Here they stay as decoys, and she only learns it by stepping on one. They could be erased instead.
-- Should q ask first, or print how to come back? It's beside W and A, and nothing is saved, so one
-  slip loses the page in play and takes the seed off the screen. Here it quits at once.
-- Should ages be marked on a terminal with fewer than 256 colors? There the surface doesn't show
-  which age a cell is, though that decides where a beast can go. Here the player has to work it out
-  from the margin, or by holding each map to the light.
+None.
 
 ## Rules that must always hold
 1. A scrape takes exactly one layer off the one cell ahead of her, and costs exactly one of the
@@ -29,16 +18,26 @@
 7. Taking a move back puts everything exactly as it was.
 8. An exposed river flows, and an exposed beast wakes, in the turn that exposes it.
 9. Every river on a page has an end. None meets another head on, or runs in a ring.
+10. Turning a page goes on in the same book.
+11. Asking to quit and marking the ages never change the page or what undo brings back.
+12. Every age mark is true, in color and without it.
+13. The options that are printed on quitting open the same book, at the page that's still to be won.
 
 ## Other rules that a player would notice
-- A step, a scrape or a wait takes a turn. Turning, studying and a refused move take none.
+- Her goal is the shrine, which all four maps draw in one place.
+- A hole loses the page.
+- A step, a scrape or a wait takes a turn. Turning, studying, marking the ages, asking to quit and
+  a refused move take none.
 - In a turn she acts, then a river carries her, and then the beasts move.
+- A covered river is dammed, and doesn't flow.
 - A river carries her until the next cell isn't exposed river of the same age. She stays in the
   water there, and can scrape or step out. She can't step into a river against its flow.
+- A river turns her to face the way that it carried her. At a bend, that's the way it last went.
 - A door takes her to its twin when she steps on it, if both ends are exposed on the same map.
   Otherwise it's ordinary ground.
 - Within a map, only twins share a number. A door whose twin has been drawn over or scraped away
-  never opens, and the news says so when she steps on it.
+  stays as a decoy, and never opens. The help warns of these, and the news says so when she steps
+  on one.
 - A beast crouches for one turn and springs in the next, so one that has just woken gives her a
   move. It only steps closer to her, the longer way first, and east or west in a tie. If it can't,
   it stays crouched.
@@ -51,4 +50,19 @@
   to one on the last. With none left she can still walk.
 - Undo has no limit within a page, and also takes back a loss, a win or a restart. Neither it nor
   watching the route costs anything.
-- While the terminal is smaller than 80 by 24, the game waits, and no key but q does anything.
+- t marks the ages. Each cell keeps its first character, and its second is k, m or g where the
+  Kings', Monks' or Giants' map is exposed, and a blank where the Surveyors' is. The pilgrim, awake
+  beasts and holes are drawn as usual. A caption explains the letters, and names the age that she
+  stands on.
+- The marks are a view, like the three studies, and stay up through moves, undo and a restart. t,
+  0, Esc, v and turning the page lay them down. 1, 2 and 3 replace them, Tab goes from them to the
+  Kings' map, and t replaces a study.
+- If there's a move to take back and the page isn't won, q asks first, below the map. Otherwise it
+  quits at once. In the help and the replay it only goes back.
+- At that question, y quits. Any other key, even q or a capital Y, goes back to the page and does
+  nothing else. Ctrl-C and Ctrl-Z still interrupt and suspend.
+- On quitting or Ctrl-C, one line is printed once the terminal is put back, such as `To come back:
+  --seed 21 --page 4`. If that page is won, it names the next, and if page 7 is won, it's `You
+  finished the book with seed 21.` Watching the route wins nothing. A signal prints no line.
+- While the terminal is smaller than 80 by 24, the game waits, and no key but q does anything. It
+  quits without asking.
