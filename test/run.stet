@@ -22,12 +22,17 @@ table key_for(move: Move) -> Str {
   :wait         => "."
 }
 
+// This limits a whole wait and not each read, since a rippling river keeps the output coming.
+const patience = 10s
+
 // Plays the program's output on `screen`, which is a terminal emulator, until that shows `text`.
 fn wait_for(terminal: net.Conn, edit screen: tui.Pane, text: Str) {
-  while not screen.frame(0).text().contains(text) {
-    output = tasks.limit_waits(10s, () => terminal.next()) catch _ { none }
-    _ = screen.push(output else panic("it didn't show {text}, but {screen.frame(0).text()}"))
-  }
+  tasks.limit_waits(patience, () => {
+    while not screen.frame(0).text().contains(text) {
+      output = terminal.next() catch _ { none }
+      _ = screen.push(output else panic("it didn't show {text}, but {screen.frame(0).text()}"))
+    }
+  })
 }
 
 fn seed_shown(screen: tui.Pane) -> u32? {
@@ -63,6 +68,8 @@ fn main() {
   terminal.add("q".bytes)
 
   // Read to the end, since it can't end while the terminal's buffer is full.
-  while tasks.limit_waits(10s, () => terminal.next()) is not none {}
-  if not exec.wait_for_end(child) is :exited(0) { panic("it didn't end cleanly") }
+  tasks.limit_waits(patience, () => {
+    while terminal.next() is not none {}
+    if not exec.wait_for_end(child) is :exited(0) { panic("it didn't end cleanly") }
+  })
 }
