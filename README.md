@@ -48,6 +48,7 @@ tint. Nothing is saved, so note the seed and the page if you want to come back.
   heavy ink below it, with any beast asleep on them. The proof stops before the drawing.
 - The page is recorded before each move that takes a turn, and before a restart that changes it.
   Undo brings back exactly the page that was recorded last.
+- A page turns only once it's won, and then to the next page of the same book.
 
 These cover the calls that return. It isn't proved that the game never panics.
 

@@ -25,6 +25,9 @@ pub type App {
 }
 
 pub fn App.open(seed: u32, number: PageNumber) -> App {
+  claim result.seed == seed and result.number == number
+  claim result.page == book.make_puzzle(seed, number).page
+
   App.new(seed, number, book.make_puzzle(seed, number))
 }
 
@@ -112,5 +115,12 @@ pub fn App.is_book_finished(self) -> Bool { @page.outcome is :arrived and @numbe
 
 // Does nothing until this page is won.
 pub fn App.turn_page(edit self) {
+  // It goes on in the same book, just as if that had been opened at the next page.
+  claim if (old @page).outcome == :arrived and old @number < 7 {
+    self == App.open(old @seed, old @number + 1)
+  } else {
+    self == old self
+  }
+
   if @page.outcome is :arrived and @number < page_count { self = App.open(@seed, @number + 1) }
 }

@@ -7,6 +7,9 @@ import ./sketch { sketch }
 const right = "\x1b[C"
 const shift_down = "\x1b[1;2B"
 
+// These keys win page 4 of the book with seed 21.
+const lions_meadow_route = "ddsS sdsssS   sD dD dD dD ddddddddddwwdwwwD  dD  dD  ddw"
+
 fn lakeside(number: PageNumber = 1) -> App {
   App.new(42, number, Puzzle { page: sketch(["...~.+", "^^^o"], allowance: 5), solution: [] })
 }
@@ -97,6 +100,12 @@ test "a meadow's blank half is still paper" {
 test "Enter turns the page, but only once it's won" {
   expect screen_after(lakeside(), "dd\r").contains("The Lost Orchard, page 1 of 7")
   expect screen_after(lakeside(), "dd ddd\r").contains("The Buried River, page 2 of 7")
+}
+
+test "turning a page goes on in the same book" {
+  expect screen_after(App.open(21, 4), lions_meadow_route).contains("with 4 scrapes to spare")
+  turned = screen_after(App.open(21, 4), "{lions_meadow_route}\r")
+  expect turned.contains("seed 21") and turned == screen_after(App.open(21, 5), "")
 }
 
 test "the last page ends the book" {
