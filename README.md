@@ -23,7 +23,8 @@ tint. Nothing is saved, so note the seed and the page if you want to come back.
 | u or Backspace, r | Take a move back, start the page again |
 | v | Watch the route that the page was drawn around |
 | Enter | Turn a page that's won |
-| ?, q | Show the rules, quit |
+| ? | Show the rules |
+| q | Quit. If there's a move to take back and the page isn't won, it asks first, and y quits |
 
 ## How far it can be trusted
 

@@ -9,7 +9,7 @@ import ./rules
 // The page's solution, played out on a copy of its own.
 pub data Replay { page: Page, moves_shown: Size = 0 }
 
-pub type Mode = playing | reading_help | watching(Replay)
+pub type Mode = playing | reading_help | watching(Replay) | asking_to_quit
 
 pub type App {
   pub readonly seed: u32,
@@ -102,7 +102,20 @@ pub fn App.advance_replay(edit self) {
   }
 }
 
+// Whether there's play to lose by quitting.
+pub fn App.should_ask_to_quit(self) -> Bool { not @past.is_empty() and @page.outcome != :arrived }
+
+pub fn App.ask_to_quit(edit self) {
+  claim self == App { ..old self, mode: :asking_to_quit }
+
+  @mode = :asking_to_quit
+}
+
 pub fn App.resume(edit self) {
+  // Going back changes nothing else, but for the news after a replay.
+  claim self == App { ..old self, mode: :playing, news: @news }
+  claim @news == old @news or old @mode is :watching(_)
+
   if @mode is :watching(_) { @news = news.of_outcome(@page) }
   @mode = :playing
 }

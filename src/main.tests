@@ -29,7 +29,7 @@ test "Esc and a quick second key are both read" {
 
 test "Ctrl-C isn't a success" {
   run_as_written()
-  Stdin.after(1s, "\x03")
+  Stdin.after(1s, "{each("", "dq")}\x03")
   expect main() == 130
 }
 

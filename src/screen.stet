@@ -62,7 +62,11 @@ pub fn draw(edit frame: Frame, app: App, beat: Int) {
   } else {
     draw_map(edit desk, app, beat)
     draw_margin(edit desk, app.shown_page())
-    draw_text(edit desk, news_row, app.news)
+    if app.mode is :asking_to_quit {
+      desk.put(map_left, news_row, "Quit, and lose the moves on this page?", alarm)
+    } else {
+      draw_text(edit desk, news_row, app.news)
+    }
   }
 
   desk.put(map_left, rows - 1, key_help(app), quiet)
@@ -88,6 +92,7 @@ fn draw_heading(edit desk: Frame, app: App) {
 }
 
 fn key_help(app: App) -> Str {
+  if app.mode is :asking_to_quit { return "y quits. Any other key goes back to the page." }
   if app.mode is not :playing { return "Any key goes back to the page." }
 
   match app.page.outcome {

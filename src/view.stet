@@ -36,7 +36,11 @@ fn show_game(edit app: App) {
   ui.canvas((edit frame) => screen.draw(edit frame, app, beat))
 
   if app.mode is :watching(_) and ui.every("replay", replay_beat) { app.advance_replay() }
-  if app.mode is :playing { handle_keys(edit app) } else { resume_at_any_key(edit app) }
+  match app.mode {
+    :playing => handle_keys(edit app)
+    :reading_help | :watching(_) => resume_at_any_key(edit app)
+    :asking_to_quit => handle_answer(edit app)
+  }
 }
 
 // Keys with Ctrl are left alone, so that Ctrl-C and Ctrl-Z still work.
@@ -45,6 +49,20 @@ fn resume_at_any_key(edit app: App) {
     is_taken = event is :key(_, mods) and not mods.has_ctrl
     if is_taken { app.resume() }
     is_taken
+  })
+}
+
+// Other keys with Ctrl go back too, so that a slip never leaves the question open for a later y.
+fn handle_answer(edit app: App) {
+  ui.intercept_keys(event => {
+    match event {
+      :key(:char('c') | :char('z'), :ctrl) => return false
+      :key(:char('y'), :plain) => ui.quit()
+      :key(_, _) => app.resume()
+      else => return false
+    }
+
+    true
   })
 }
 
@@ -71,7 +89,9 @@ fn handle_keys(edit app: App) {
   if ui.is_pressed(:char('v')) { app.watch_route() }
   if ui.is_pressed(:char('?')) { app.open_help() }
   if ui.is_pressed(:enter) { app.turn_page() }
-  if ui.is_pressed(:char('q')) { ui.quit() }
+  if ui.is_pressed(:char('q')) {
+    if app.should_ask_to_quit() { app.ask_to_quit() } else { ui.quit() }
+  }
 }
 
 fn is_any_pressed(letters: Str) -> Bool {

@@ -25,6 +25,13 @@ fn render(edit session: ui.Session, edit app: App) -> Text {
   session.render((edit provider) => with ui.View = edit provider { show(edit app) }).text()
 }
 
+fn quits_after(take app: App, keys: Str) -> Bool {
+  var session = ui.Session.new((80, 24))
+  session.send_keys(keys)
+  _ = render(edit session, edit app)
+  session.has_quit()
+}
+
 test "an arrow or a letter moves her" {
   expect screen_after(lakeside(), "").contains("@▸. . ≈°. †")
   expect screen_after(lakeside(), each(right, "d", "l")).contains(". @▸. ≈°. †")
@@ -47,9 +54,9 @@ test "a screen of any size shows the map, or says that it's too small" (columns:
   expect screen_after(lakeside(), "", (79, 24)).contains("The map needs 80 by 24.")
 }
 
-test "q quits when the screen is too small and says so, even from the help or the replay" {
+test "q quits when the screen is too small and says so, whatever was going on" {
   var app = lakeside(), session = ui.Session.new((80, 24))
-  session.send_keys(each("", "?", "v"))
+  session.send_keys(each("", "?", "v", "d", "dq"))
   _ = render(edit session, edit app)
   session.resize((60, 20))
   expect render(edit session, edit app).contains("q quits")
@@ -75,8 +82,9 @@ test "while the screen is too small, nothing happens but quitting" (
 ) {
   var app = lakeside(), session = ui.Session.new((80, 24))
   _ = render(edit session, edit app)
-  keys = session.active_events().filter(event => event is not :key(:char('q'), _))
-  session.send_keys(each("d", "dd ddd", "?", "v"))
+  var keys = session.active_events().filter(event => event is not :key(:char('q'), _))
+  keys.push(:key(:char('y'), :plain))
+  session.send_keys(each("d", "dd ddd", "?", "v", "dq"))
   _ = render(edit session, edit app)
   before = app
 
@@ -88,6 +96,63 @@ test "while the screen is too small, nothing happens but quitting" (
   session.send_keys("q")
   _ = render(edit session, edit app)
   expect session.has_quit()
+}
+
+test "q quits at once if there's no move to take back, or the page is won" {
+  expect quits_after(App.open(21, 4), "{each("", "du", "S", "1", lions_meadow_route)}q")
+}
+
+test "q asks below the map if there's a move to lose, and y quits" {
+  // She has walked, waited, started again, torn the page, or taken back a win.
+  keys = each("d", ".", "dr", "dd    ", "dd dddu")
+  (before, asking) = (screen_after(lakeside(), keys), screen_after(lakeside(), "{keys}q"))
+  expect asking.lines()[..20] == before.lines()[..20]
+  expect asking.lines()[20].contains("Quit, and lose") and asking.lines()[23].contains("y quits")
+  expect not quits_after(lakeside(), "{keys}q") and quits_after(lakeside(), "{keys}qy")
+}
+
+test "q asks once a beast has caught her" {
+  app = App.new(42, 1, Puzzle { page: sketch([".B"]), solution: [] })
+  expect screen_after(app, "..").contains("The hound has her")
+  expect not quits_after(app, "..q") and quits_after(app, "..qy")
+}
+
+test "w and q only go back from the question" {
+  keys = each("dqw", "dqwqq")
+  text = screen_after(App.open(21, 4), keys)
+  expect text == screen_after(App.open(21, 4), "d")
+  expect text.lines()[2 + 13].char_list()[1 + 2 * 2..].first_items(2) == ['@', '▸']
+  expect not quits_after(App.open(21, 4), "{keys}{each("", "y")}")
+  expect quits_after(App.open(21, 4), "{keys}qy")
+}
+
+test "any other key goes back from the question, and leaves everything as it was" {
+  var app = lakeside(), session = ui.Session.new((80, 24))
+  session.send_keys("dd 1")
+  _ = render(edit session, edit app)
+  before = app
+
+  // The keys that the game listens for, and some that it doesn't.
+  keys = session.active_events() + [
+    :key(:char('Y'), :plain),
+    :key(:char('y'), :ctrl),
+    :key(:char('l'), :ctrl),
+    :key(:left, :ctrl),
+    :key(:function(1), :plain),
+  ]
+  for key in keys {
+    session.send_keys("q")
+    expect render(edit session, edit app).contains("y quits")
+    session.send_event(key)
+    _ = render(edit session, edit app)
+    expect app == before and not session.has_quit()
+  }
+}
+
+test "in the help and the replay, q only goes back" {
+  keys = "d{each("?", "v")}q"
+  expect not quits_after(lakeside(), keys)
+  expect screen_after(lakeside(), keys) == screen_after(lakeside(), "d")
 }
 
 test "a meadow's blank half is still paper" {
@@ -162,7 +227,7 @@ test "? shows the whole help, and the key that closes it does nothing else" {
 
 test "no keys break the game" (seed: u32, number: PageNumber, choices: List<u8>) {
   set_time_limit(120s)  // Each case makes a page, and runs the view for every key.
-  keys = "wasdWASD .ur0123\t\rv?".char_list()
+  keys = "wasdWASD .ur0123\t\rv?q".char_list()
   typed = choices.map(choice => "{keys[choice % keys.size]}").join("")
   expect screen_after(App.open(seed, number), typed).contains("THE SCRAPED MAP")
 }
