@@ -12,7 +12,8 @@ in the page. Uncover a beast and it wakes. A book has seven pages, and is new ea
     tmp/main --seed 21 --page 4   # a page of the book whose seed is shown at the top right
 
 It needs a terminal of at least 80 by 24. With 256 colors or more, each age has paper of its own
-tint. Nothing is saved, so note the seed and the page if you want to come back.
+tint. Nothing is saved, so quitting or Ctrl-C prints the options that bring you back to the page
+that's still to be won, as in `To come back: --seed 21 --page 4`.
 
 | Key | What it does |
 |-|-|

@@ -126,6 +126,17 @@ pub fn App.shown_page(self) -> read Page {
 
 pub fn App.is_book_finished(self) -> Bool { @page.outcome is :arrived and @number == page_count }
 
+// Returns none once the book is finished.
+pub fn App.page_to_win(self) -> PageNumber? {
+  claim if result is some(number) {
+    number == @number + if @page.outcome == :arrived { 1 } else { 0 }
+  } else {
+    @page.outcome == :arrived and @number == 7
+  }
+
+  if @page.outcome is :arrived { PageNumber.of(@number + 1) } else { @number }
+}
+
 // Does nothing until this page is won.
 pub fn App.turn_page(edit self) {
   // It goes on in the same book, just as if that had been opened at the next page.

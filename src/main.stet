@@ -24,7 +24,14 @@ const time_to_stop = 5s
 // A new book gets a seed that's short enough to read out to a friend.
 const new_seed_count = 1_000_000
 
-// Takes over the terminal, runs the view until it ends, and then puts the terminal back.
+// Nothing is saved, so this is the player's way back to the book.
+fn farewell(app: App) -> Text {
+  number = app.page_to_win() else return "You finished the book with seed {app.seed}."
+  "To come back: --seed {app.seed} --page {number}"
+}
+
+// Takes over the terminal, runs the view until it ends, and then puts the terminal back. If it was
+// the player who ended it, and not a signal, this then says how to come back.
 fn run_on_screen(edit app: App) -> ui.Ending {
   // With 16 colors, some inks come out the same as their paper, so the map reads better with none.
   palette = terminal.palette(:output)
@@ -41,7 +48,11 @@ fn run_on_screen(edit app: App) -> ui.Ending {
   })
 
   // If a signal stopped the program, it exits by that signal once main has returned.
-  if received is some(signal) { Signals.exit_with_signal(signal) }
+  match received {
+    some(signal) => Signals.exit_with_signal(signal)
+    none => Console.print(farewell(app))
+  }
+
   ending
 }
 

@@ -2,6 +2,9 @@
 import sockets { FakeSignals }
 import system { FakeEnv, FakeLog, FakeStdin, FakeStdout }
 import unix { FakeTerminal }
+import extra/tui
+import ./book
+import ./sketch { lions_meadow_route }
 
 with Env = FakeEnv.new(),
   Log = FakeLog.new(),
@@ -9,6 +12,29 @@ with Env = FakeEnv.new(),
   Stdin = FakeStdin { input: [], stays_open: true },
   Stdout, Console = FakeStdout.new(),
   Terminal = FakeTerminal.new()
+
+const leave_screen = "\x1b[?1049l"
+
+// Returns the text that was on the screen just before the terminal was put back.
+fn last_screen() -> Text {
+  var pane = tui.Pane.new(80, 24, 0)
+  _ = pane.push(Stdout.out.cut_bytes(leave_screen).0)
+  pane.frame(0).text()
+}
+
+// Returns what was printed once the terminal was put back.
+fn last_words() -> Text {
+  output = Stdout.out.utf8() else panic("it only prints text")
+  parts = output.split_text(leave_screen)
+  parts[parts.size - 1]
+}
+
+// Runs main on page 4 of the book with seed 21, and returns its exit code.
+fn play(keys: Str) -> u8 {
+  Env.arguments = ["--seed", "21", "--page", "4"]
+  Stdin.after(1s, keys)
+  main()
+}
 
 test "q quits, and the terminal is put back" {
   // If the q were lost, the program would rightly keep running.
@@ -38,6 +64,7 @@ test "the terminal is put back after SIGTERM" {
   Signals.after(1s, :term)
   _ = main()
   expect Terminal.mode is :normal and Signals.exit_signal == :term
+  expect last_words() == ""
 }
 
 test "it says so if there's no terminal" {
@@ -66,4 +93,61 @@ test "a page or a seed that's out of range is refused" {
   run_as_written()
   Env.arguments = [each("--page=0", "--page=8", "--seed=-1", "--seed=4294967296")]
   expect main() == 2 and Terminal.mode is :normal
+}
+
+test "quitting says how to come back" {
+  run_as_written()
+  expect play(each("q", "duq", "dqy", "dqwqqqy")) == 0
+  expect last_words() == "To come back: --seed 21 --page 4\n"
+}
+
+test "Ctrl-C says how to come back, whatever was going on" {
+  run_as_written()
+  expect play("d{each("", "q", "?", "v")}\x03") == 130
+  expect last_words() == "To come back: --seed 21 --page 4\n"
+}
+
+test "on a terminal that has shrunk, q quits at once and says how to come back" {
+  run_as_written()
+  Terminal.after(2s, 60, 20)
+  Signals.after(2s, :winch)
+  Stdin.after(3s, "q")
+  expect play("d") == 0 and last_screen().contains("This is 60 by 20")
+  expect last_words() == "To come back: --seed 21 --page 4\n"
+}
+
+test "it names the next page while this one is won, and once it's turned" {
+  run_as_written()
+  (keys, number) = each(("q", 5), ("\rq", 5), ("uqy", 4), ("rqy", 4))
+  expect play("{lions_meadow_route}{keys}") == 0
+  expect last_words() == "To come back: --seed 21 --page {number}\n"
+}
+
+test "watching the route to the shrine doesn't count as winning" {
+  run_as_written()
+  Stdin.after(30s, "\x03")
+  expect play("v") == 130 and last_words() == "To come back: --seed 21 --page 4\n"
+}
+
+test "after the last page, it says that the book is finished" {
+  var app = App.open(21, 7)
+  expect farewell(app) == "To come back: --seed 21 --page 7"
+  for move in book.make_puzzle(21, 7).solution { app.play(move) }
+  expect farewell(app) == "You finished the book with seed 21."
+}
+
+test "the printed options open the same book, at the page that's still to be won" (
+  seed: u32,
+  number: PageNumber,
+  is_won: Bool,
+) {
+  set_time_limit(120s)  // Each case makes several pages.
+  if is_won and number == 7 { return }
+
+  var app = App.open(seed, number)
+  solution = book.make_puzzle(seed, number).solution
+  for move in solution[..solution.size - if is_won { 0 } else { 1 }] { app.play(move) }
+  Env.arguments = farewell(app).trim_prefix("To come back: ").words().map(word => "{word}")
+  options = cli.read<Options>("scraped-map")
+  expect options.seed == seed and options.page == number + if is_won { 1 } else { 0 }
 }

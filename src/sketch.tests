@@ -110,3 +110,6 @@ pub fn after(take page: Page, moves: Str) -> Page {
   for letter in moves.chars { _ = page.play(move_for(letter)) }
   page
 }
+
+// These keys win page 4 of the book with seed 21.
+pub const lions_meadow_route = "ddsS sdsssS   sD dD dD dD ddddddddddwwdwwwD  dD  dD  ddw"

@@ -2,13 +2,10 @@
 import ./book { Puzzle }
 import ./chapters { PageNumber }
 import ./ink
-import ./sketch { sketch }
+import ./sketch { lions_meadow_route, sketch }
 
 const right = "\x1b[C"
 const shift_down = "\x1b[1;2B"
-
-// These keys win page 4 of the book with seed 21.
-const lions_meadow_route = "ddsS sdsssS   sD dD dD dD ddddddddddwwdwwwD  dD  dD  ddw"
 
 fn lakeside(number: PageNumber = 1) -> App {
   App.new(42, number, Puzzle { page: sketch(["...~.+", "^^^o"], allowance: 5), solution: [] })

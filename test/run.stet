@@ -66,6 +66,7 @@ fn main() {
 
   wait_for(terminal, edit screen, "THE END")
   terminal.add("q".bytes)
+  wait_for(terminal, edit screen, "You finished the book with seed {seed}.")
 
   // Read to the end, since it can't end while the terminal's buffer is full.
   tasks.limit_waits(patience, () => {
