@@ -12,14 +12,16 @@ in the page. Uncover a beast and it wakes. A book has seven pages, and is new ea
     tmp/main --seed 21 --page 4   # a page of the book whose seed is shown at the top right
 
 It needs a terminal of at least 80 by 24. With 256 colors or more, each age has paper of its own
-tint. Nothing is saved, so quitting or Ctrl-C prints the options that bring you back to the page
-that's still to be won, as in `To come back: --seed 21 --page 4`.
+tint, and on any terminal t marks the ages with letters. Nothing is saved, so quitting or Ctrl-C
+prints the options that bring you back to the page that's still to be won, as in
+`To come back: --seed 21 --page 4`.
 
 | Key | What it does |
 |-|-|
 | Arrows, WASD or HJKL | Walk, or face what's in her way. With Shift, turn without walking |
 | Space | Scrape one layer off the cell that she faces |
 | 1, 2, 3 or Tab | Hold an older map to the light. 0 or Esc lays the page down |
+| t | Mark each cell's age: k for the Kings', m the Monks', g the Giants', a blank the Surveyors' |
 | . | Wait a turn |
 | u or Backspace, r | Take a move back, start the page again |
 | v | Watch the route that the page was drawn around |
@@ -61,7 +63,7 @@ These cover the calls that return. It isn't proved that the game never panics.
   exactly the rest, and so is a cheapest way, is only tested.
 
 **Only tested:**
-- What's drawn. The tests read the marks of every cell off the screen in all four views, with the
+- What's drawn. The tests read the marks of every cell off the screen in all five views, with the
   surface's colors and the margin, and compare them with the parchment. They do so on random pages
   and on each page of one book. Another test shows that only twin doors share a number.
 - That all of the route's ground shows from the start, that all four maps have the shrine in one

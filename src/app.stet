@@ -11,6 +11,9 @@ pub data Replay { page: Page, moves_shown: Size = 0 }
 
 pub type Mode = playing | reading_help | watching(Replay) | asking_to_quit
 
+// How the map is shown: as it lies, with each cell's age marked, or with one age held to the light.
+pub type MapView = surface | ages | against_light(Age)
+
 pub type App {
   pub readonly seed: u32,
   pub readonly number: PageNumber,
@@ -19,8 +22,7 @@ pub type App {
   // The page before each move that took a turn, oldest first.
   past: List<Page> = [],
   pub readonly news: Text,
-  // The age whose map is held to the light, if any.
-  pub readonly studied: Age? = none,
+  pub readonly view: MapView = :surface,
   pub readonly mode: Mode = :playing,
 }
 
@@ -80,18 +82,25 @@ pub fn App.restart(edit self) {
   @news = chapter(@number).opening
 }
 
-// Asking for the age that's already held to the light lays the page down again.
-pub fn App.study(edit self, age: Age?) {
-  @studied = if age == @studied { none } else { age }
+// Asking for the view that's already up lays the page down again.
+pub fn App.study(edit self, view: MapView) {
+  claim self == App { ..old self, view: @view }
+
+  @view = if view == @view { :surface } else { view }
 }
 
 // Goes through the three older ages, and then lays the page down.
-pub fn App.study_next(edit self) { @studied = Age.all.get(Int(@studied else :surveyors) + 1) }
+pub fn App.study_next(edit self) {
+  claim self == App { ..old self, view: @view }
+
+  depth = if @view is :against_light(age) { Int(age) } else { 0 }
+  @view = if Age.all.get(depth + 1) is some(older) { :against_light(older) } else { :surface }
+}
 
 pub fn App.open_help(edit self) { @mode = :reading_help }
 
 pub fn App.watch_route(edit self) {
-  (@mode, @studied) = (:watching(Replay { page: @puzzle.page }), none)
+  (@mode, @view) = (:watching(Replay { page: @puzzle.page }), :surface)
   @news = "This is the route that the page was drawn around."
 }
 

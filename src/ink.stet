@@ -201,6 +201,22 @@ fn trace_below(page: Page, spot: Spot) -> (Age, Char)? {
   none
 }
 
+table age_mark(age: Age) -> Str {
+  :surveyors => " "
+  :kings     => "k"
+  :monks     => "m"
+  :giants    => "g"
+}
+
+// Returns the surface's cell with its age as the second character, for those who can't see tints.
+pub fn with_age(page: Page, spot: Spot) -> Cell {
+  if figure(page, spot) is some(cell) { return cell }
+
+  age = page.age_at(spot) else panic("a hole has a figure")
+  background = wash(age, page.parchment.terrain(age, spot))
+  [surface(page, spot)[0], Run { text: age_mark(age), style: style(black, background) }]
+}
+
 // Returns the cell as it looks when the page is held to the light, to study one age's map. The
 // shading is still the surface's, so the player can see where the two maps' open ground meets.
 pub fn against_light(page: Page, age: Age, spot: Spot) -> Cell {

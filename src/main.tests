@@ -4,7 +4,7 @@ import system { FakeEnv, FakeLog, FakeStdin, FakeStdout }
 import unix { FakeTerminal }
 import extra/tui
 import ./book
-import ./sketch { lions_meadow_route }
+import ./sketch { cell_on, lions_meadow_route }
 
 with Env = FakeEnv.new(),
   Log = FakeLog.new(),
@@ -79,6 +79,20 @@ test "the map is tinted only if the terminal has enough colors" {
   Stdin.after(1s, "q")
   expect main() == 0 and Stdout.out.contains("48;5;") == is_tinted
   expect not Stdout.out.contains("103m") and Stdout.out.contains("@▸")
+}
+
+test "t marks the ages with the same characters on every terminal" {
+  run_as_written()
+  (name, value) = each(("TERM", "xterm"), ("TERM", "xterm-256color"), ("COLORTERM", "truecolor"))
+  Env.vars["TERM"] = "xterm"
+  Env.vars[name] = value
+  Stdin.after(2s, "q")
+  expect play("t") == 0 and Stdout.out.contains("48;2;") == (value == "truecolor")
+
+  text = last_screen()
+  expect text.lines()[2 + 14].starts_with(" / . . . . ↓ / . ≈m≈m/ / / / . ≈m♣g.k.kL .k.k/k≈ ≈ . . ")
+  expect cell_on(text, 6, 11) == "∩k" and text.lines()[23].contains("t ages")
+  expect text.lines()[1].contains("She stands on the Surveyors' map")
 }
 
 test "--seed and --page choose the page" {

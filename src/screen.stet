@@ -36,7 +36,7 @@ const help = """
              exposed land of their own age. Turning and studying take no time.
 
   arrows, WASD or HJKL   walk, or face what's in her way
-  the same with Shift    turn without walking
+  the same with Shift    turn without walking   t   mark the ages
   Space                  scrape                 .   wait a turn
   1 2 3 or Tab           study an older map     0   lay the page down
   u or Backspace         take a move back       r   start the page again
@@ -96,7 +96,7 @@ fn key_help(app: App) -> Str {
   if app.mode is not :playing { return "Any key goes back to the page." }
 
   match app.page.outcome {
-    :walking => "arrows walk · Space scrape · 1 2 3 study · u undo · ? help · q quit"
+    :walking => "arrows walk · Space scrape · 1 2 3 study · t ages · u undo · ? help · q quit"
     :arrived if app.is_book_finished() =>
       "She steps off the last leaf, and goes home. THE END · q quit"
     :arrived => "Enter turn the page · q quit"
@@ -106,15 +106,17 @@ fn key_help(app: App) -> Str {
 
 fn draw_map(edit desk: Frame, app: App, beat: Int) {
   for spot in grid.all_spots {
-    cell = match app.studied {
-      none => ink.surface(app.shown_page(), spot, beat)
-      some(age) => ink.against_light(app.shown_page(), age, spot)
+    cell = match app.view {
+      :surface => ink.surface(app.shown_page(), spot, beat)
+      :ages => ink.with_age(app.shown_page(), spot)
+      :against_light(age) => ink.against_light(app.shown_page(), age, spot)
     }
 
     put_cell(edit desk, map_left + 2 * spot.x, map_top + spot.y, cell)
   }
 
-  if app.studied is some(age) {
+  if app.view is :ages { draw_ages_caption(edit desk, app.shown_page()) }
+  if app.view is :against_light(age) {
     caption = " Against the light: the {age.title}' map. 0 lays it down."
     desk.put(
       map_left,
@@ -123,6 +125,16 @@ fn draw_map(edit desk: Frame, app: App, beat: Int) {
       ink.style(ink.black, ink.paper(age), bold: true),
     )
   }
+}
+
+// The pilgrim hides her own cell's mark, so this names its age.
+fn draw_ages_caption(edit desk: Frame, page: Page) {
+  age = page.age_at(page.pilgrim) else panic("she's never in a hole")
+  desk.put(map_left, map_top - 1, "k Kings, m Monks, g Giants, blank Surveyors. ", plain)
+  desk.append(
+    "She stands on the {age.title}' map.",
+    ink.style(ink.black, ink.paper(age), bold: true),
+  )
 }
 
 // `put_row` would drop a blank second character, and the paper behind it.

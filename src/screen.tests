@@ -1,5 +1,6 @@
 // These tests read the drawn screen as a player does, and hold it against the parchment. What each
 // mark means, and which ink shows through, is written out again here and not taken from the code.
+import ./app { MapView }
 import ./book { Puzzle }
 import ./chapters { PageNumber }
 import ./grid { Direction }
@@ -136,6 +137,21 @@ fn check_surface(sheet: Sheet, page: Page, spot: Spot) {
   }
 }
 
+fn check_age_mark(sheet: Sheet, page: Page, spot: Spot) {
+  (left, right) = halves(sheet, spot)
+  if figure(page, spot) is some(text) {
+    expect left.text + right.text == text
+    return
+  }
+
+  top = Age.all[page.wear.at(spot)]
+  expect left.text == mark(page, top, spot)
+  expect left.style == ink.terrain_style(top, page.parchment.terrain(top, spot))
+  expect right.text == [" ", "k", "m", "g"][page.wear.at(spot)]
+  expect right.style.background == left.style.background
+  expect right.style.color != right.style.background
+}
+
 fn check_against_light(sheet: Sheet, page: Page, age: Age, spot: Spot) {
   (left, right) = halves(sheet, spot)
   if figure(page, spot) is some(text) {
@@ -168,10 +184,11 @@ fn check_margin(sheet: Sheet, page: Page, spot: Spot) {
   expect text_of(sheet[10]).contains("A scrape would tear it") == (page.wear.at(spot) == 3)
 }
 
-// Checks every cell, as the page lies on the desk and with each older map held to the light.
+// Checks every cell, as the page lies on the desk, with its ages marked, and with each older map
+// held to the light.
 fn check_views(take app: App, page: Page, beat: Int) {
-  for studied in [none, some(Age.kings), some(Age.monks), some(Age.giants)] {
-    app.study(studied)
+  for view in [MapView.surface, :ages] + Age.all[1..].map(age => MapView.against_light(age)) {
+    app.study(view)
     sheet = drawn(app, beat)
     if page.pilgrim.next(page.facing) is some(ahead) {
       check_margin(sheet, page, ahead)
@@ -179,11 +196,18 @@ fn check_views(take app: App, page: Page, beat: Int) {
       expect Age.all.all(age => text_of(margin_line(sheet, age)).is_blank())
     }
 
-    if studied is some(age) {
-      expect text_of(sheet[1]).contains("the {labels[Int(age)][2..].trim()}' map")
-      for spot in grid.all_spots { check_against_light(sheet, page, age, spot) }
-    } else {
-      for spot in grid.all_spots { check_surface(sheet, page, spot) }
+    match view {
+      :surface => for spot in grid.all_spots { check_surface(sheet, page, spot) }
+      :ages => {
+        underfoot = labels[page.wear.at(page.pilgrim)][2..].trim()
+        expect text_of(sheet[1]).trim()
+          == "k Kings, m Monks, g Giants, blank Surveyors. She stands on the {underfoot}' map."
+        for spot in grid.all_spots { check_age_mark(sheet, page, spot) }
+      }
+      :against_light(age) => {
+        expect text_of(sheet[1]).contains("the {labels[Int(age)][2..].trim()}' map")
+        for spot in grid.all_spots { check_against_light(sheet, page, age, spot) }
+      }
     }
   }
 }
@@ -191,7 +215,7 @@ fn check_views(take app: App, page: Page, beat: Int) {
 fn sitting_at(take page: Page) -> App { App.new(0, 1, Puzzle { page, solution: [] }) }
 
 test "the screen tells the truth about a jumbled page" (seed: u32, moves: List<Move>, beat: u8) {
-  set_time_limit(120s)  // Each case draws and reads four screens.
+  set_time_limit(120s)  // Each case draws and reads five screens.
   var app = sitting_at(jumble(seed))
   for move in moves { app.play(move) }
   check_views(app, app.page, beat)

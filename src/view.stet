@@ -81,10 +81,11 @@ fn handle_keys(edit app: App) {
   if ui.is_pressed(:char('r')) { app.restart() }
 
   for age in Age.all[1..] {
-    if is_any_pressed("{Int(age)}") { app.study(age) }
+    if is_any_pressed("{Int(age)}") { app.study(:against_light(age)) }
   }
 
-  if ui.is_pressed(:char('0')) or ui.is_pressed(:escape) { app.study(none) }
+  if ui.is_pressed(:char('t')) { app.study(:ages) }
+  if ui.is_pressed(:char('0')) or ui.is_pressed(:escape) { app.study(:surface) }
   if ui.is_pressed(:tab) { app.study_next() }
   if ui.is_pressed(:char('v')) { app.watch_route() }
   if ui.is_pressed(:char('?')) { app.open_help() }

@@ -2,7 +2,7 @@
 import ./book { Puzzle }
 import ./chapters { PageNumber }
 import ./ink
-import ./sketch { lions_meadow_route, sketch }
+import ./sketch { cell_on, lions_meadow_route, sketch }
 
 const right = "\x1b[C"
 const shift_down = "\x1b[1;2B"
@@ -117,8 +117,7 @@ test "q asks once a beast has caught her" {
 test "w and q only go back from the question" {
   keys = each("dqw", "dqwqq")
   text = screen_after(App.open(21, 4), keys)
-  expect text == screen_after(App.open(21, 4), "d")
-  expect text.lines()[2 + 13].char_list()[1 + 2 * 2..].first_items(2) == ['@', '▸']
+  expect text == screen_after(App.open(21, 4), "d") and cell_on(text, 2, 13) == "@▸"
   expect not quits_after(App.open(21, 4), "{keys}{each("", "y")}")
   expect quits_after(App.open(21, 4), "{keys}qy")
 }
@@ -181,6 +180,67 @@ test "a digit or Tab holds an older map to the light, until it's laid down" {
   expect screen_after(lakeside(), each("11", "20", "\t\t\t\t")) == screen_after(lakeside(), "")
 }
 
+test "the marks stay up and true while she plays, and while moves are taken back" {
+  scraped = screen_after(App.open(21, 4), "tddsS ")
+  expect scraped.contains("Scrapes left: 17") and cell_on(scraped, 3, 15) == "∩k"
+
+  beyond = screen_after(App.open(21, 4), "tddsS s")
+  expect cell_on(beyond, 6, 11) == "@▾" and beyond.contains("She stands on the Kings' map")
+
+  undone = screen_after(App.open(21, 4), "tddsS suu")
+  expect undone.contains("Scrapes left: 18") and cell_on(undone, 3, 15) == "/ "
+  expect undone.contains("She stands on the Surveyors' map")
+  expect screen_after(App.open(21, 4), "tddsS sr") == screen_after(App.open(21, 4), "t")
+}
+
+test "each layer that she scrapes changes the mark, and a hole has none" {
+  cells = List.filled_by(5, n => cell_on(screen_after(lakeside(), "tdd{" ".repeat(n)}"), 3, 0))
+  expect cells == ["≈ ", "°k", "/m", "/g", "><"]
+}
+
+test "the marks and the studies replace each other, and take no turn" {
+  (keys, same_as, caption) = each(
+    ("t2", "2", "Against the light: the Monks' map"),
+    ("t\t", "1", "Against the light: the Kings' map"),
+    ("3t\t", "1", "Against the light: the Kings' map"),
+    ("2t", "t", "k Kings, m Monks, g Giants"),
+  )
+  text = screen_after(App.open(21, 4), keys)
+  expect text == screen_after(App.open(21, 4), same_as) and text.lines()[1].contains(caption)
+  expect screen_after(App.open(21, 4), "{keys}u").contains("There's no move to take back")
+}
+
+test "t, 0, Esc, v and turning the page lay the marks down" {
+  (before, keys) = each(("", "t"), ("", "0"), ("", "\x1b"), ("", "v"), (lions_meadow_route, "\r"))
+  expect screen_after(App.open(21, 4), "t{before}").lines()[1].contains("k Kings")
+  text = screen_after(App.open(21, 4), "t{before}{keys}")
+  expect text.lines()[1].is_blank()
+  expect text == screen_after(App.open(21, 4), before + keys.trim_prefix("t"))
+  expect screen_after(App.open(21, 4), "ttu").contains("There's no move to take back")
+}
+
+test "asking to quit and marking the ages change neither the page nor what undo brings back" (
+  choices: List<(u8, u8)>,
+) {
+  set_time_limit(120s)  // Each case runs the view for every key.
+  moves = "wasdWASD .ur".char_list()
+  asides = ["", "t", "qu", "q ", "qq", "tqr"]
+
+  // After the wait, there's always a move to take back, so q asks.
+  var plain = App.open(21, 4), interrupted = App.open(21, 4)
+  var session = ui.Session.new((80, 24)), other = ui.Session.new((80, 24))
+  for (move, aside) in choices {
+    keys = "{moves[move % moves.size]}."
+    session.send_keys(keys)
+    other.send_keys(keys + asides[aside % asides.size])
+    _ = render(edit session, edit plain)
+    _ = render(edit other, edit interrupted)
+  }
+
+  interrupted.study(:surface)
+  expect interrupted == plain and not other.has_quit()
+}
+
 test "the margin lists the layers ahead, and warns of the last one" {
   text = screen_after(lakeside(), "dd")
   expect text.contains("0 Surveyors ≈≈ lake") and text.contains("1 Kings     °  orchard")
@@ -224,7 +284,7 @@ test "? shows the whole help, and the key that closes it does nothing else" {
 
 test "no keys break the game" (seed: u32, number: PageNumber, choices: List<u8>) {
   set_time_limit(120s)  // Each case makes a page, and runs the view for every key.
-  keys = "wasdWASD .ur0123\t\rv?q".char_list()
+  keys = "wasdWASD .ur0123t\t\rv?q".char_list()
   typed = choices.map(choice => "{keys[choice % keys.size]}").join("")
   expect screen_after(App.open(seed, number), typed).contains("THE SCRAPED MAP")
 }
