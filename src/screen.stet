@@ -31,9 +31,11 @@ const help = """
              there's always a route whose ground you can see.
   Rivers     carry her for as far as they're exposed, and never upstream.
   Doors      lead to the twin with the same number, if both are exposed.
+             Some are decoys, which never open because their twin is gone.
   Beasts     sleep (lz) while they're covered. Awake (L), they crouch (L!) for
              a turn and then spring one cell towards her, but only onto
              exposed land of their own age. Turning and studying take no time.
+             Surveyors' hound H, Kings' lion L, Monks' bear B, Giants' wyrm W.
 
   arrows, WASD or HJKL   walk, or face what's in her way
   the same with Shift    turn without walking   t   mark the ages

@@ -278,8 +278,17 @@ test "v plays the route to the shrine, and leaves the player's page as it was" {
 test "? shows the whole help, and the key that closes it does nothing else" {
   text = screen_after(lakeside(), "?")
   expect text.lines()[2].trim().ends_with("the Monks'")
-    and text.lines()[20].contains("watch the route")
+    and text.lines()[22].contains("watch the route")
+    and text.lines()[23].trim() == "Any key goes back to the page."
   expect screen_after(lakeside(), "?{each(" ", "d", "q")}") == screen_after(lakeside(), "")
+}
+
+test "the help names t, each age's beast and the decoy doors" {
+  text = screen_after(lakeside(), "?")
+  expect text.contains("t   mark the ages") and text.contains("decoys, which never open")
+  for age in Age.all {
+    expect text.contains("{age.title}' {age.beast} {age.beast.first_bytes(1).upper_ascii()}")
+  }
 }
 
 test "no keys break the game" (seed: u32, number: PageNumber, choices: List<u8>) {
