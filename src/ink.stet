@@ -210,6 +210,17 @@ table age_mark(age: Age) -> Str {
 
 // Returns the surface's cell with its age as the second character, for those who can't see tints.
 pub fn with_age(page: Page, spot: Spot) -> Cell {
+  // Every cell but hers, a hole or an awake beast's is marked by how many layers it has lost.
+  claim if spot != page.pilgrim and not page.has_awake_beast(spot) {
+    match page.wear.at(spot) {
+      0 => result[1].text == " "
+      1 => result[1].text == "k"
+      2 => result[1].text == "m"
+      3 => result[1].text == "g"
+      else => true
+    }
+  }
+
   if figure(page, spot) is some(cell) { return cell }
 
   age = page.age_at(spot) else panic("a hole has a figure")
