@@ -53,6 +53,12 @@ prints the options that bring you back to the page that's still to be won, as in
 - The page is recorded before each move that takes a turn, and before a restart that changes it.
   Undo brings back exactly the page that was recorded last.
 - A page turns only once it's won, and then to the next page of the same book.
+- Putting the question about quitting, going back from it, and changing the view leave the page and
+  the undo history as they were. That q and t do no more than those is only tested.
+- With the ages marked, each cell but hers, a hole or an awake beast's gets the mark of the map
+  that's exposed there. This proof also stops before the drawing.
+- The page to come back to is the one in play, or the next if that's won, and there's none only
+  when page 7 is won. The line that names it is only tested.
 
 These cover the calls that return. It isn't proved that the game never panics.
 
@@ -65,11 +71,13 @@ These cover the calls that return. It isn't proved that the game never panics.
 **Only tested:**
 - What's drawn. The tests read the marks of every cell off the screen in all five views, with the
   surface's colors and the margin, and compare them with the parchment. They do so on random pages
-  and on each page of one book. Another test shows that only twin doors share a number.
+  and on each page of one book. Another test shows that only twin doors share a number. One page's age
+  marks are also read from the program's output with no color, 256 colors and full color.
 - That all of the route's ground shows from the start, that all four maps have the shrine in one
   place, and that a good page is found quickly.
-- The news, and that each key makes its own move and no other. test/run.stet plays a whole book in
-  the built program.
+- When q asks, and that the options printed on quitting are read back as that seed and page.
+- The news, the help, and that each key makes its own move and no other. test/run.stet plays a
+  whole book in the built program.
 
 ## Where things are
 
