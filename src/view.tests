@@ -219,8 +219,11 @@ test "t, 0, Esc, v and turning the page lay the marks down" {
   expect screen_after(App.open(21, 4), "ttu").contains("There's no move to take back")
 }
 
+// Each step picks a move and an aside, and draws two screens, so the list is kept short.
+type Steps = List<(u8, u8)> where it.size <= 12
+
 test "asking to quit and marking the ages change neither the page nor what undo brings back" (
-  choices: List<(u8, u8)>,
+  steps: Steps,
 ) {
   set_time_limit(120s)  // Each case runs the view for every key.
   moves = "wasdWASD .ur".char_list()
@@ -229,7 +232,7 @@ test "asking to quit and marking the ages change neither the page nor what undo 
   // After the wait, there's always a move to take back, so q asks.
   var plain = App.open(21, 4), interrupted = App.open(21, 4)
   var session = ui.Session.new((80, 24)), other = ui.Session.new((80, 24))
-  for (move, aside) in choices {
+  for (move, aside) in steps {
     keys = "{moves[move % moves.size]}."
     session.send_keys(keys)
     other.send_keys(keys + asides[aside % asides.size])
