@@ -22,12 +22,16 @@ None.
 11. Asking to quit and marking the ages never change the page or what undo brings back.
 12. Every age mark is true, in color and without it.
 13. The options that are printed on quitting open the same book, at the page that's still to be won.
+14. A hint never lies. If it says that the shrine can be reached, there's a way. If it says that the
+    page can't be won, no moves win it.
+15. From anywhere on a page, pressing p again and again wins it.
+16. A hint changes the page only by ordinary moves and ordinary undo.
 
 ## Other rules that a player would notice
 - Her goal is the shrine, which all four maps draw in one place.
 - A hole loses the page.
-- A step, a scrape or a wait takes a turn. Turning, studying, marking the ages, asking to quit and
-  a refused move take none.
+- A step, a scrape or a wait takes a turn. Turning, studying, marking the ages, asking to quit, a
+  hint's answer or light, and a refused move take none.
 - In a turn she acts, then a river carries her, and then the beasts move.
 - A covered river is dammed, and doesn't flow.
 - A river carries her until the next cell isn't exposed river of the same age. She stays in the
@@ -57,6 +61,27 @@ None.
 - The marks are a view, like the three studies, and stay up through moves, undo and a restart. t,
   0, Esc, v and turning the page lay them down. 1, 2 and 3 replace them, Tab goes from them to the
   Kings' map, and t replaces a study.
+- A hint's *way* is moves that win from the page as it lies, and that stand her only on ground
+  that's now exposed or shown by the traces. It spends as few scrapes as the search can manage. At
+  the start, and all along v's route, it's the rest of that route, and so a cheapest one.
+- The first p says that the shrine can still be reached, that the page can't be won, or that no way
+  is known, and then what another p would do. It always says that the page can't be won after a hole
+  or a catch, and when the scrapes would be too few even if no beast, current or door hindered her.
+- Without a way, it says how many moves to take back. After that many u's, p finds a way, and after
+  one fewer it doesn't. It never goes back past a restart. The second p takes them back, with u's
+  news, and the count of p's begins again.
+- With a way, the second p lights the next cell to scrape and names the ground to scrape it down to,
+  or lights the shrine if there's none. Each further p plays one turn, with only the usual news, and
+  lights what's next. One u takes that turn back, and leaves her facing the cell if it was a scrape.
+- A lit cell keeps its characters, and stands out with or without color, in every view but the
+  replay. A scrape, u, r, a fresh first answer or the page's end puts it out. Walking, turning,
+  waiting and a refused scrape don't.
+- Any key that walks, turns, scrapes, waits, undoes or restarts begins the count of p's again, even
+  if it's refused. The views, the help, the replay and the question about quitting don't. p leaves
+  the view as it is.
+- On a page that's won, p does nothing. In the help, in the replay and at the question, it only goes
+  back.
+- The same keys always bring the same hints, each within a second, even after 5,000 moves.
 - If there's a move to take back and the page isn't won, q asks first, below the map. Otherwise it
   quits at once. In the help and the replay it only goes back.
 - At that question, y quits. Any other key, even q or a capital Y, goes back to the page and does
