@@ -29,6 +29,11 @@ pub fn reading(page: Page, age: Age, spot: Spot) -> Reading {
   }
 }
 
+// Whether the player can tell what this map has there.
+pub fn shows(page: Page, age: Age, spot: Spot) -> Bool {
+  reading(page, age, spot) is :faint(_) | :exposed(_)
+}
+
 // A sleeping beast shows wherever the ground that it lies on does, so it never takes her unawares.
 pub fn sleeper(page: Page, age: Age, spot: Spot) -> Beast? {
   claim if result is some(beast) {
