@@ -1,5 +1,5 @@
 // Reckons how far the shrine is from each piece of ground, to steer the search for a way. It allows
-// for currents and doors but not for beasts, and nothing rests on its being right.
+// for currents but not for beasts. A wrong distance can make the search miss a way, but never lie.
 import ./grid { Direction, Grid, Spot }
 import ./page { Page }
 import ./parchment { Age, age_count }
@@ -12,6 +12,21 @@ Distance is Ordered
 // One map's ground on one cell.
 type Footing { spot: Spot, age: Age }
 
+// For each cell, the maps on which she could stand there, and which can be read.
+pub type OpenGround = Grid<[Bool; age_count]>
+
+pub fn open_ground(page: Page) -> OpenGround {
+  var found = Grid.filled([false; age_count])
+  for spot in grid.all_spots {
+    for depth, age in Age.all {
+      found.rows[spot.y][spot.x][depth] =
+        page.parchment.terrain(age, spot).bears_pilgrim() and traces.shows(page, age, spot)
+    }
+  }
+
+  found
+}
+
 pub type Bearings { distances: [Grid<Distance?>; age_count] }
 
 // Returns none if the shrine seems out of reach from where she stands, with the scrapes she has.
@@ -20,9 +35,25 @@ pub fn Bearings.from_pilgrim(self, page: Page) -> Distance? {
   if distance.scrapes <= page.scrapes_left { distance } else { none }
 }
 
-// Works back from the shrine by Dijkstra's search. It uses only ground that could be read on
-// `asked`, which is this page or an earlier state of it.
-pub fn Bearings.new(page: Page, asked: Page) -> Bearings {
+// Whether a scrape of this cell, which is beside her, may leave fewer still to make. It may if it
+// dams a river, or if ground below it is on a cheapest way.
+pub fn Bearings.favor_scraping(self, page: Page, spot: Spot) -> Bool {
+  now = @from_pilgrim(page) else return false
+  page.ground(spot) is some(:river(_)) or Age.all[page.wear.at(spot) + 1..].any(age => {
+    below = Footing { spot, age }
+    spare = now.scrapes - (Int(age) - page.wear.at(spot))
+    @is_within(below, spare)
+      or (twin_of(page, below) is some(twin) and is_exposed(page, twin) and @is_within(twin, spare))
+  })
+}
+
+fn Bearings.is_within(self, footing: Footing, scrapes: Int) -> Bool {
+  @distances[Int(footing.age)].at(footing.spot) is some(distance) and distance.scrapes <= scrapes
+}
+
+// Works back from the shrine by Dijkstra's search. `open` is from this page or an earlier state of
+// it, so ink that has only just come to show can be left out.
+pub fn Bearings.new(page: Page, open: OpenGround) -> Bearings {
   var distances = [Grid.filled<Distance?>(none); age_count], waiting = Heap<(Distance, Footing)>()
   for spot in grid.all_spots {
     if page.ground(spot) == :shrine and page.age_at(spot) is some(age) {
@@ -34,11 +65,10 @@ pub fn Bearings.new(page: Page, asked: Page) -> Bearings {
   while waiting.pop(is_nearer) is some((distance, to)) {
     if distances[Int(to.age)].at(to.spot) != distance { continue }
 
-    for_each_approach(page, to, (from, scrapes) => {
+    for_each_approach(page, open, to, (from, scrapes) => {
       further = Distance { scrapes: distance.scrapes + scrapes, steps: distance.steps + 1 }
       if further.scrapes > page.scrapes_left { return }
       if distances[Int(from.age)].at(from.spot) is some(known) and known <= further { return }
-      if not traces.shows(asked, from.age, from.spot) { return }
 
       distances[Int(from.age)].set(from.spot, further)
       waiting.push((further, from), is_nearer)
@@ -51,24 +81,25 @@ pub fn Bearings.new(page: Page, asked: Page) -> Bearings {
 fn is_nearer(a: (Distance, Footing), b: (Distance, Footing)) -> Bool { a.0 < b.0 }
 
 // Visits each footing from which she could come straight to this one, with the scrapes it takes.
-fn for_each_approach(page: Page, to: Footing, visit: fn(Footing, Size)) {
-  // An open door sets her down on its twin, and never on itself.
-  if twin_of(page, to) is some(twin) {
-    if is_exposed(page, to) { for_each_step_onto(page, twin, visit) }
-    if is_exposed(page, twin) { return }
+fn for_each_approach(page: Page, open: OpenGround, to: Footing, visit: fn(Footing, Size)) {
+  // An open door is no hindrance, since she can usually step back through it, or scrape it shut.
+  if is_exposed(page, to)
+      and twin_of(page, to) is some(twin)
+      and open.at(twin.spot)[Int(twin.age)] {
+    for_each_step_onto(page, open, twin, visit)
   }
 
-  for_each_step_onto(page, to, visit)
+  for_each_step_onto(page, open, to, visit)
 }
 
-fn for_each_step_onto(page: Page, to: Footing, visit: fn(Footing, Size)) {
+fn for_each_step_onto(page: Page, open: OpenGround, to: Footing, visit: fn(Footing, Size)) {
   layers = Int(to.age) - page.wear.at(to.spot)
   for side in Direction.all {
     spot = to.spot.next(side) else continue
     if page.parchment.terrain(to.age, to.spot) == :river(side) { continue }
 
     for age in Age.all[page.wear.at(spot)..] {
-      if not page.parchment.terrain(age, spot).bears_pilgrim() { continue }
+      if not open.at(spot)[Int(age)] { continue }
 
       // To leave a river in midstream, she'd first have to dam it with a scrape.
       from = Footing { spot, age }

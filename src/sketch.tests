@@ -77,6 +77,65 @@ pub fn jumble(seed: u32) -> Page {
   Page.new(parchment, wear, beasts, start, 9)
 }
 
+// A random page of four cells by three, which is small enough to play in every possible way.
+pub fn nook(seed: u32) -> Page {
+  var rng = random.new(seed), parchment = Parchment.filled(:crag)
+  var wear = Grid.filled<Depth>(0), beasts = List<Beast>()
+  spots = grid.all_spots.filter(spot => spot.x < 4 and spot.y < 3)
+  (start, shrine) = (at(0, 0), at(3, 2))
+  for spot in spots { wear.set(spot, Depth(max(rng.between(-2, 2), 0))) }
+  for age in Age.all {
+    for spot in spots {
+      terrain = if rng.chance(0.2) { :meadow } else { scenery[rng.below(scenery.size)] }
+
+      // Rivers that only run east and south have ends, as a book's do.
+      parchment.draw(age, spot, if terrain is :river(:north | :west) { :lake } else { terrain })
+      if rng.chance(0.5) { parchment.ink_heavily(age, spot) }
+    }
+
+    [door, twin, bed] = rng.sample(spots[1..spots.size - 1], 3) else panic("it has three cells")
+    parchment.draw(age, door, :door(twin))
+    parchment.draw(age, twin, :door(door))
+    parchment.draw(age, start, :meadow)
+    parchment.draw(age, shrine, :shrine)
+    if wear.at(bed) <= Int(age) and parchment.terrain(age, bed).bears_beast() {
+      beasts.push(Beast { age, spot: bed })
+    }
+  }
+
+  Page.new(parchment, wear, beasts, start, rng.below(3))
+}
+
+// Plays the page in every way, and returns the fewest scrapes that win it. Unless `reads_all`, she
+// stays off any ground that's too faint to read at first.
+pub fn cheapest_win(first: Page, reads_all: Bool) -> Int? {
+  var waiting: List<Page> = [first], seen = Set<(Grid<Depth>, Spot, List<Beast>)>()
+  var costs = List<Int>()
+  while waiting.pop() is some(page) {
+    if not reads_all and is_faint(first, page, page.pilgrim) { continue }
+    if page.outcome == :arrived { costs.push(first.scrapes_left - page.scrapes_left) }
+    if page.outcome != :walking or not seen.add((page.wear, page.pilgrim, page.beasts)) { continue }
+
+    for turn in "n e s w z Nx Ex Sx Wx".words() {
+      entered = if move_for(turn.char_list()[0]) is :step(way) {
+        page.pilgrim.next(way)
+      } else {
+        none
+      }
+
+      if not reads_all and entered is some(spot) and is_faint(first, page, spot) { continue }
+      waiting.push(after(page, turn))
+    }
+  }
+
+  costs.min()
+}
+
+fn is_faint(first: Page, now: Page, spot: Spot) -> Bool {
+  depth = Int(now.wear.at(spot))
+  depth - first.wear.at(spot) > 1 and not first.parchment.has_heavy_ink(Age.all[depth], spot)
+}
+
 // Every terrain but a door and the shrine.
 pub const scenery: List<Terrain> =
   ".o=~f#^".char_list().map(terrain_for) + Direction.all.map(flow => Terrain.river(flow))
