@@ -1,0 +1,62 @@
+// Works out what a hint says: whether a page can be won, and if not, how far to go back.
+import ./book { Puzzle }
+import ./page { Move, Page }
+import ./tolls
+import ./ways { position }
+
+pub type Verdict = way(List<Move>) | lost | unknown
+
+pub fn verdict(puzzle: Puzzle, page: Page) -> Verdict {
+  if find_way(puzzle, page) is some(moves) { return :way(moves) }
+  if is_lost(page) { :lost } else { :unknown }
+}
+
+// The tolls allow for ink that's too faint to read, and for any luck with beasts and currents.
+fn is_lost(page: Page) -> Bool {
+  page.outcome is :torn | :caught or tolls.costs_at_least(page, page.scrapes_left + 1)
+}
+
+// The search might miss the page's own route, so that's tried first.
+fn find_way(puzzle: Puzzle, page: Page) -> List<Move>? {
+  if page.outcome is not :walking { return none }
+
+  moves = try (rest_of_route(puzzle, page) else ways.find(page))
+  if ways.is_way(page, moves) { moves } else { none }
+}
+
+// Returns none unless the route passes through this position.
+fn rest_of_route(puzzle: Puzzle, page: Page) -> List<Move>? {
+  var played = copy puzzle.page
+  for at, move in puzzle.solution {
+    if position(played) == position(page) {
+      rest = copy puzzle.solution[at..]
+      return if played.facing == page.facing { rest } else { [:turn(played.facing)] + rest }
+    }
+
+    _ = played.play(move)
+  }
+
+  none
+}
+
+// Returns how many moves to take back from a page that has no way. `past` has the page before each
+// move, oldest first.
+pub fn moves_to_take_back(puzzle: Puzzle, past: [Page]) -> Size {
+  // There's a way from the page at `good`, and none from the one at `bad`.
+  var good = past.find_last_where(page => position(page) == position(puzzle.page))
+    else panic("she has left the page's start, which has a way")
+  var bad = past.size, stride = 1
+
+  // There's no time to search from every page. The slip is likeliest to be recent, so this strides
+  // back faster and faster, but never by more than half of what's left.
+  while bad - good > 1 {
+    probe = max(bad - stride, (good + bad) / 2)
+    if find_way(puzzle, past[probe]) is not none {
+      good = probe
+    } else {
+      (bad, stride) = (probe, min(8 * stride, past.size))
+    }
+  }
+
+  past.size - good
+}

@@ -1,0 +1,63 @@
+import ./chapters { PageNumber }
+import ./grid { Direction }
+import ./sketch { after, sketch }
+
+fn judged(page: Page) -> Verdict { verdict(Puzzle { page, solution: [] }, page) }
+
+test "a page is lost after a hole or a catch, or with too few scrapes" {
+  expect judged(after(sketch(["..+/."], worn: "000/3"), "Sx")) == :lost
+  expect judged(after(sketch([".+/B"]), "zz")) == :lost
+  expect judged(sketch([".~~+", "^=="], allowance: 1)) == :lost
+  expect judged(sketch([".~~+", "^=="], allowance: 2)) is :way(_)
+}
+
+test "no way is known if it would take faint ink, or if a beast bars it" {
+  expect judged(sketch([".~+", "^#", "^="])) == :unknown
+  expect judged(sketch(["....B+"])) == :unknown
+}
+
+test "on a small page, the verdict agrees with playing it in every way" (seed: u32) {
+  page = sketch.nook(seed)
+  match judged(page) {
+    :way(_) => expect sketch.cheapest_win(page, reads_all: false) is not none
+    :lost => expect sketch.cheapest_win(page, reads_all: true) is none
+    :unknown => expect sketch.cheapest_win(page, reads_all: false) is none
+  }
+}
+
+test "all along the route, whichever way she faces, the way is a cheapest one" (
+  seed: u32,
+  number: PageNumber,
+  facing: Direction,
+) {
+  puzzle = book.make_puzzle(seed, number)
+  var page = copy puzzle.page
+  for move in puzzle.solution {
+    var turned = copy page
+    _ = turned.play(:turn(facing))
+    :way(moves) = verdict(puzzle, turned) else panic("there's no way")
+    spent = moves.count(each_move => each_move == :scrape)
+    expect page.scrapes_left - spent == chapters.chapter(number).spare_scrapes
+    _ = page.play(move)
+  }
+}
+
+// Each letter of `turns` is one move, or r to start again.
+fn to_take_back(turns: Str) -> Size {
+  first = sketch(["..~+/..", "^^=/=="], allowance: 2)
+  var page = first, past = List<Page>()
+  for letter in turns.chars {
+    past.push(page)
+    page = if letter == 'r' { first } else { after(page, "{letter}") }
+  }
+
+  moves_to_take_back(Puzzle { page: first, solution: [] }, past)
+}
+
+test "it goes back to just before the slip, however long ago that was" (before: u8, since: u8) {
+  expect to_take_back("e{"z".repeat(before)}xx{"z".repeat(since)}") == Int(since) + 1
+}
+
+test "it doesn't go back past a restart, to a page that was lost or won" {
+  expect to_take_back("{each("exx", "exee")}{"z".repeat(40)}rexxzz") == 3
+}
