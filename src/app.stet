@@ -1,6 +1,8 @@
 // The state of a sitting, and what the player can do to it.
 import ./book { Puzzle }
 import ./chapters { PageNumber, chapter, page_count }
+import ./grid { Spot }
+import ./hints
 import ./news
 import ./page { Move, Page }
 import ./parchment { Age }
@@ -14,6 +16,9 @@ pub type Mode = playing | reading_help | watching(Replay) | asking_to_quit
 // How the map is shown: as it lies, with each cell's age marked, or with one age held to the light.
 pub type MapView = surface | ages | against_light(Age)
 
+// What the next p does. A way holds the moves that are still to play.
+type NextHint = answer | take_back(Size) | light(List<Move>) | play_turn(List<Move>)
+
 pub type App {
   pub readonly seed: u32,
   pub readonly number: PageNumber,
@@ -24,6 +29,8 @@ pub type App {
   pub readonly news: Text,
   pub readonly view: MapView = :surface,
   pub readonly mode: Mode = :playing,
+  next_hint: NextHint = :answer,
+  pub readonly lit: Spot? = none,
 }
 
 pub fn App.open(seed: u32, number: PageNumber) -> App {
@@ -47,8 +54,15 @@ pub fn App.play(edit self, move: Move) {
 
   before = @page
   report = @page.play(move)
-  if report != :refused(:page_over) { @news = news.after_move(before, report, @page) }
+
+  // On a page that's over the news stays, unless it's a hint's promise about the next p.
+  if report != :refused(:page_over) or @next_hint is not :answer {
+    @news = news.after_move(before, report, @page)
+  }
+
   if report.takes_time() { @past.push(before) }
+  if report is :scraped or @page.outcome is not :walking { @lit = none }
+  @next_hint = :answer
 }
 
 spec fn is_only_turned(before: Page, after: Page) -> Bool {
@@ -66,6 +80,7 @@ pub fn App.undo(edit self) {
     @past + [@page] == old @past
   }
 
+  (@next_hint, @lit) = (:answer, none)
   if @past.pop() is some(before) {
     (@page, @news) = (before, "She takes a move back.")
   } else {
@@ -80,6 +95,43 @@ pub fn App.restart(edit self) {
 
   if @page != @puzzle.page { @past.push(replace(edit @page, @puzzle.page)) }
   @news = chapter(@number).opening
+  (@next_hint, @lit) = (:answer, none)
+}
+
+// Tells more each time, until one of her own moves, an undo or a restart begins it again.
+pub fn App.hint(edit self) {
+  if @page.outcome is :arrived { return }
+
+  match copy @next_hint {
+    :answer => @answer()
+    :take_back(count) => for _ in 0..count { @undo() }
+    :light(way) => {
+      goal = hints.next_goal(@page, way)
+      (@news, @lit, @next_hint) = (news.of_goal(@page, goal), goal.spot, :play_turn(way))
+    }
+    :play_turn(way) => @play_turn(way)
+  }
+}
+
+fn App.answer(edit self) {
+  verdict = hints.verdict(@puzzle, @page)
+  @lit = none
+  if verdict is :way(way) {
+    (@news, @next_hint) = (news.way_found, :light(way))
+  } else {
+    count = hints.moves_to_take_back(@puzzle, @past)
+    (@news, @next_hint) = (news.no_way(verdict is :lost, count), :take_back(count))
+  }
+}
+
+// Turning takes no time, so it goes with the move after it.
+fn App.play_turn(edit self, way: [Move]) {
+  last = way.find_where(move => move is not :turn(_)) else panic("a way ends with a step")
+  for move in way[..=last] { @play(move) }
+  if @page.outcome is :walking {
+    rest = copy way[last + 1..]
+    (@lit, @next_hint) = (hints.next_goal(@page, rest).spot, :play_turn(rest))
+  }
 }
 
 // Asking for the view that's already up lays the page down again.

@@ -1,6 +1,8 @@
 // Works out what a hint says: whether a page can be won, and if not, how far to go back.
 import ./book { Puzzle }
+import ./grid { Spot }
 import ./page { Move, Page }
+import ./parchment { Age }
 import ./tolls
 import ./ways { position }
 
@@ -59,4 +61,26 @@ pub fn moves_to_take_back(puzzle: Puzzle, past: [Page]) -> Size {
   }
 
   past.size - good
+}
+
+// A cell to scrape down to this age, or the shrine if there's no more to scrape.
+pub data Goal { spot: Spot, age: Age? }
+
+// The age is the one that the way leaves exposed, when it goes on to use that cell or scrape
+// another.
+pub fn next_goal(page: Page, way: [Move]) -> Goal {
+  var played = copy page, goal: Goal? = none
+  for move in way {
+    ahead = if move is :step(direction) { played.pilgrim.next(direction) } else { played.ahead() }
+    if goal is some(found) {
+      is_used = played.pilgrim == found.spot or (move is :step(_) and ahead == found.spot)
+      if is_used or (move is :scrape and ahead != found.spot) { return found }
+    }
+
+    if played.play(move) is :scraped and ahead is some(spot) {
+      goal = Goal { spot, age: played.age_at(spot) }
+    }
+  }
+
+  goal else Goal { spot: played.pilgrim, age: none }
 }

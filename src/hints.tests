@@ -1,6 +1,6 @@
 import ./chapters { PageNumber }
 import ./grid { Direction }
-import ./sketch { after, sketch }
+import ./sketch { after, at, sketch }
 
 fn judged(page: Page) -> Verdict { verdict(Puzzle { page, solution: [] }, page) }
 
@@ -60,4 +60,25 @@ test "it goes back to just before the slip, however long ago that was" (before: 
 
 test "it doesn't go back past a restart, to a page that was lost or won" {
   expect to_take_back("{each("exx", "exee")}{"z".repeat(40)}rexxzz") == 3
+}
+
+test "the goal is the next cell to scrape, as deep as the way needs it" {
+  page = sketch(["..~~+", "^^#=", "^^=o"])
+  way = [
+    Move.step(:east),
+    :scrape,
+    :wait,
+    :scrape,
+    :step(:east),
+    :scrape,
+    :step(:east),
+    :step(:east),
+  ]
+  expect next_goal(page, way) == Goal { spot: at(2, 0), age: :monks }
+  expect next_goal(after(page, "exzxe"), way[5..]) == Goal { spot: at(3, 0), age: :kings }
+  expect next_goal(after(page, "exzxex"), way[6..]) == Goal { spot: at(4, 0), age: none }
+
+  // She crosses the Kings' road, and only later scrapes it away.
+  crossing = [Move.scrape, :step(:east), :step(:east), :turn(:west), :scrape]
+  expect next_goal(sketch([".~.", "^="]), crossing) == Goal { spot: at(1, 0), age: :kings }
 }

@@ -1,5 +1,6 @@
-// Puts what a move did into words.
+// Puts what a move did, and what a hint found, into words.
 import ./grid { Spot }
+import ./hints { Goal }
 import ./page { Page, Refusal, Report }
 
 pub fn after_move(before: Page, report: Report, page: Page) -> Text {
@@ -62,4 +63,23 @@ fn scrape_text(before: Page, page: Page) -> Text {
   if page.pilgrim != before.pilgrim { text.add(" The river flows again, and takes her with it.") }
   if age is :giants { text.add(" That's the last layer.") }
   text
+}
+
+pub const way_found =
+  "The shrine can still be reached.\nAnother p lights the next cell to head for."
+
+pub fn no_way(is_certain: Bool, count: Size) -> Text {
+  answer = if is_certain {
+    "This page can't be won from here."
+  } else {
+    "No way is known from here."
+  }
+
+  (moves, them) = if count == 1 { ("move", "it") } else { ("moves", "them") }
+  "{answer} Take back {count} {moves}.\nAnother p takes {them} back."
+}
+
+pub fn of_goal(page: Page, goal: Goal) -> Text {
+  age = goal.age else return "No more scraping is needed."
+  "Scrape the lit cell down to the {age.title}' {page.parchment.terrain(age, goal.spot).noun()}."
 }

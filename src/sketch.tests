@@ -131,7 +131,8 @@ pub fn cheapest_win(first: Page, reads_all: Bool) -> Int? {
   costs.min()
 }
 
-fn is_faint(first: Page, now: Page, spot: Spot) -> Bool {
+// Whether what's now exposed there was too faint to read at first.
+pub fn is_faint(first: Page, now: Page, spot: Spot) -> Bool {
   depth = Int(now.wear.at(spot))
   depth - first.wear.at(spot) > 1 and not first.parchment.has_heavy_ink(Age.all[depth], spot)
 }

@@ -79,6 +79,7 @@ fn handle_keys(edit app: App) {
   if ui.is_pressed(:char('.')) { app.play(:wait) }
   if ui.is_pressed(:char('u')) or ui.is_pressed(:backspace) { app.undo() }
   if ui.is_pressed(:char('r')) { app.restart() }
+  if ui.is_pressed(:char('p')) { app.hint() }
 
   for age in Age.all[1..] {
     if is_any_pressed("{Int(age)}") { app.study(:against_light(age)) }

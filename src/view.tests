@@ -2,7 +2,7 @@
 import ./book { Puzzle }
 import ./chapters { PageNumber }
 import ./ink
-import ./sketch { cell_on, lions_meadow_route, sketch }
+import ./sketch { at, cell_on, lions_meadow_route, sketch }
 
 const right = "\x1b[C"
 const shift_down = "\x1b[1;2B"
@@ -296,7 +296,7 @@ test "the help names t, each age's beast and the decoy doors" {
 
 test "no keys break the game" (seed: u32, number: PageNumber, choices: List<u8>) {
   set_time_limit(120s)  // Each case makes a page, and runs the view for every key.
-  keys = "wasdWASD .ur0123t\t\rv?q".char_list()
+  keys = "wasdWASD .urp0123t\t\rv?q".char_list()
   typed = choices.map(choice => "{keys[choice % keys.size]}").join("")
   expect screen_after(App.open(seed, number), typed).contains("THE SCRAPED MAP")
 }
@@ -307,4 +307,116 @@ test "an exposed river ripples downstream, and a covered one lies still" {
   expect render(edit session, edit app).contains("→~→~→≈≈→≈→")
   session.advance(ripple_beat)
   expect render(edit session, edit app).contains("→≈→~→~≈→≈→")
+}
+
+// Returns the sitting after these keys, with _ for Space.
+fn typed(take app: App, keys: Str) -> App {
+  var session = ui.Session.new((80, 24))
+  session.send_keys(keys.replace("_", " "))
+  _ = render(edit session, edit app)
+  app
+}
+
+fn meadow(keys: Str) -> App { typed(App.open(21, 4), keys) }
+
+// Returns the three rows below the map.
+fn news_of(app: App) -> Text {
+  screen_after(app, "").lines()[20..23].map(line => "{line.trim()}").join("\n").trim()
+}
+
+// Presses p until the page is won, and returns the scrapes that are left.
+fn spare_after_hints(take app: App) -> Size {
+  for _ in 0..500 { app.hint() }
+  expect app.page.outcome == :arrived
+  app.page.scrapes_left
+}
+
+const reachable = "The shrine can still be reached.\nAnother p lights the next cell to head for."
+const to_the_lion = "dds_sdsss___sD_d_d_d_dddddddd"
+
+test "the first p answers, and the second lights a cell, and both are free" {
+  expect news_of(meadow("p")) == reachable and meadow("p").lit is none
+  expect news_of(meadow("pp")) == "Scrape the lit cell down to the Kings' door."
+  expect meadow("pp").lit == at(3, 15)
+
+  keys = each("p", "pp")
+  expect meadow(keys).page == meadow("").page and quits_after(App.open(21, 4), "{keys}q")
+  expect news_of(meadow("{keys}u")) == "There's no move to take back."
+}
+
+test "each further p plays a turn as her own keys would, and one u takes it back" {
+  (presses, keys) = each((3, "d"), (4, "dd"), (5, "dds"), (6, "dds_"), (7, "dds_s"))
+  (hinted, own) = (meadow("p".repeat(presses)), meadow(keys))
+  expect hinted.page == own.page and hinted.news == own.news and hinted.lit is not none
+  expect typed(hinted, "u") == typed(own, "u")
+
+  expect meadow("pppu").page == meadow("").page
+  expect news_of(meadow("pppuu")) == "There's no move to take back."
+}
+
+test "a cell stays lit until a scrape, an undo, a restart, a fresh answer or the page's end" {
+  expect meadow("pp{each("dd", "ddt1", "S.", "?x", "vx", "dqx", "\r")}").lit == at(3, 15)
+  expect meadow("pp{each("dds_", "du", "u", "dr", "r", "dp")}").lit is none
+  expect meadow("{to_the_lion}pp").lit is not none and meadow("{to_the_lion}pp..").lit is none
+
+  // With no scrapes left, Space is refused.
+  blunt = App.new(42, 1, Puzzle { page: sketch(["..+"], allowance: 0), solution: [] })
+  expect typed(blunt, "pp_").lit == at(2, 0) and typed(blunt, "ppdd").lit is none
+}
+
+test "her own moves begin the count again, even if they're refused" {
+  again = meadow("p{each("d", "S", "_", ".", "u", "r", "aa", "a_")}p")
+  expect news_of(again) == reachable and again.lit is none
+  expect news_of(meadow("____pd")).contains("a hole in the page")
+  expect meadow("____pdp") == meadow("____p")
+}
+
+test "the views, the help, the replay and the question leave the count alone" {
+  aside = each("t", "1", "\t", "0", "?p", "vp", "qp")
+  app = meadow("dp{aside}p")
+  expect app.lit == at(3, 15) and app.page == meadow("d").page and app.mode == :playing
+  expect app.view == meadow("d{aside}").view and typed(app, "ppu").view == app.view
+}
+
+test "p alone wins, by the route or by another way, and then does nothing" {
+  expect spare_after_hints(meadow("")) == 4
+  expect news_of(meadow("dds__p")) == reachable and spare_after_hints(meadow("dds__")) <= 4
+  expect meadow("{lions_meadow_route}p") == meadow(lions_meadow_route)
+}
+
+test "with too few scrapes, p says so and then takes the moves back" {
+  expect news_of(meadow("W__A__S_d.p"))
+    == "This page can't be won from here. Take back 3 moves.\nAnother p takes them back."
+  back = meadow("W__A__S_d.pp")
+  expect back == meadow("W__A__S_d.uuu")
+  expect back.page.pilgrim == at(1, 13) and back.page.scrapes_left == 14
+  expect news_of(typed(back, "p")) == reachable and spare_after_hints(back) == 0
+}
+
+test "after a hole or a catch, p takes back one move and goes on to win" {
+  (torn, caught) = (meadow("____"), meadow("{to_the_lion}.."))
+  expect caught.page.outcome == :caught and caught.page.pilgrim == at(18, 15)
+  expect news_of(typed(each(torn, caught), "p"))
+    == "This page can't be won from here. Take back 1 move.\nAnother p takes it back."
+  expect spare_after_hints(torn) == 1 and spare_after_hints(caught) <= 4
+}
+
+test "with nothing left to scrape, the shrine is lit" {
+  app = meadow("{to_the_lion}ddwwdwwwD__d__dS__pp")
+  expect news_of(app) == "No more scraping is needed."
+  expect app.lit is some(spot) and app.page.ground(spot) == :shrine
+}
+
+test "no way is known of a page that only faint ink would win" {
+  app = typed(App.open(11, 3), "d_")
+  expect news_of(typed(app, "p")).starts_with("No way is known from here. Take back 1 move.\n")
+  won = typed(app, "awW__wddsddW__wssddwwwwD___dS_dssddwwwwwwdD_dS_sS_sS_sS_ssdddsdddddwww")
+  expect won.page.outcome == :arrived
+}
+
+test "p counts back through 5,000 waits" {
+  var app = meadow("W__A__S_")
+  for _ in 0..5000 { app.play(:wait) }
+  app.hint()
+  expect app.news.starts_with("This page can't be won from here. Take back 5001 moves.")
 }
