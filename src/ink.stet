@@ -10,6 +10,7 @@ pub type Rgb = (u8, u8, u8)
 pub const black: Rgb = (38, 28, 22)
 pub const red: Rgb = (168, 24, 24)
 const gold: Rgb = (255, 214, 80)
+const lamp: Rgb = (0, 70, 230)
 const white: Rgb = (255, 250, 236)
 
 pub table paper(age: Age) -> Rgb {
@@ -147,6 +148,15 @@ fn figure_style(age: Age, ink: Rgb) -> Style {
 fn beast_cell(beast: Beast) -> Cell {
   text = "{beast_letter(beast.age)}{if beast.is_crouched { "!" } else { " " }}"
   cell_of(text, figure_style(beast.age, red))
+}
+
+// Returns this cell as a hint lights it. With no colors, the underline tells it from a figure.
+pub fn lit(page: Page, spot: Spot, cell: Cell) -> Cell {
+  age = page.age_at(spot) else panic("a hole puts the light out")
+  cell.map(run => Run {
+    text: run.text,
+    style: Style { ..figure_style(age, lamp), underline: true },
+  })
 }
 
 // Returns the pilgrim or the waking beast on this cell, or the hole that it has become.

@@ -15,12 +15,14 @@ with Env = FakeEnv.new(),
 
 const leave_screen = "\x1b[?1049l"
 
-// Returns the text that was on the screen just before the terminal was put back.
-fn last_screen() -> Text {
+// Returns what was on the screen just before the terminal was put back.
+fn last_frame() -> tui.Frame {
   var pane = tui.Pane.new(80, 24, 0)
   _ = pane.push(Stdout.out.cut_bytes(leave_screen).0)
-  pane.frame(0).text()
+  pane.frame(0)
 }
+
+fn last_screen() -> Text { last_frame().text() }
 
 // Returns what was printed once the terminal was put back.
 fn last_words() -> Text {
@@ -93,6 +95,34 @@ test "t marks the ages with the same characters on every terminal" {
   expect text.lines()[2 + 14].starts_with(" / . . . . ↓ / . ≈m≈m/ / / / . ≈m♣g.k.kL .k.k/k≈ ≈ . . ")
   expect cell_on(text, 6, 11) == "∩k" and text.lines()[23].contains("t ages")
   expect text.lines()[1].contains("She stands on the Surveyors' map")
+}
+
+test "a lit cell stands out on a terminal with no colors" {
+  run_as_written()
+  (keys, lit) = each(
+    ("p", ""),
+    ("pp", "/∩"),
+    ("ppdd", "/∩"),
+    ("ppddt", "/ "),
+    ("ppddt1", "∩2"),
+    ("ppdds ", ""),
+    ("ptp", "/ "),
+    ("pdp", ""),
+  )
+  Env.vars["TERM"] = "xterm"
+  Stdin.after(2s, "\x03")
+  expect play(keys) == 130
+
+  rows = last_frame()
+    .runs()
+    .map(
+      row => row
+        .filter(run => run.style.reverse and run.style.underline)
+        .map(run => run.text)
+        .join("")
+    )
+  expect rows.join("") == lit and rows[2 + 15] == lit
+  if lit != "" { expect cell_on(last_screen(), 3, 15) == lit }
 }
 
 test "--seed and --page choose the page" {

@@ -108,12 +108,13 @@ fn key_help(app: App) -> Str {
 
 fn draw_map(edit desk: Frame, app: App, beat: Int) {
   for spot in grid.all_spots {
-    cell = match app.view {
+    var cell = match app.view {
       :surface => ink.surface(app.shown_page(), spot, beat)
       :ages => ink.with_age(app.shown_page(), spot)
       :against_light(age) => ink.against_light(app.shown_page(), age, spot)
     }
 
+    if spot == app.lit and app.mode is not :watching(_) { cell = ink.lit(app.page, spot, cell) }
     put_cell(edit desk, map_left + 2 * spot.x, map_top + spot.y, cell)
   }
 

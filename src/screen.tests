@@ -253,3 +253,24 @@ test "each age has a color of its own" {
     if terrain is :meadow | :orchard | :road { expect papers == Age.all.map(age => tint(age)) }
   }
 }
+
+test "a hint lights one cell and keeps its characters, in every view but the replay" {
+  var dark = App.open(21, 4)
+  dark.study(each(MapView.surface, :ages, :against_light(:kings), :against_light(:giants)))
+  var app = copy dark
+  for _ in 0..2 { app.hint() }
+  if each(false, true) { app.ask_to_quit() }
+
+  (before, after) = (drawn(dark), drawn(app))
+  changed = grid.all_spots.filter(spot => halves(before, spot) != halves(after, spot))
+  expect changed == [Spot { x: 3, y: 15 }]
+
+  (was, now) = (halves(before, changed[0]), halves(after, changed[0]))
+  expect now.0.text == was.0.text and now.1.text == was.1.text
+  expect now.0.style == now.1.style and now.0.style.background == tint(:surveyors)
+  expect now.0.style.reverse and now.0.style.underline
+
+  app.watch_route()
+  dark.watch_route()
+  expect drawn(app) == drawn(dark)
+}
