@@ -24,9 +24,7 @@ const quiet = ink.style((160, 140, 114), leather)
 const help = """
   Four maps lie on this page: the Surveyors' on top, then the Kings', the Monks'
   and the Giants'. Lead the pilgrim @ to the shrine † within her scrapes.
-
-  Scraping   takes one layer off the cell that she faces. The last layer
-             leaves a hole, which spoils the page.
+  Scraping   takes one layer off the cell ahead. The last leaves a fatal hole.
   Traces     always show through one layer. Deeper ink may be too faint, but
              there's always a route whose ground you can see.
   Rivers     carry her for as far as they're exposed, and never upstream.
@@ -42,6 +40,8 @@ const help = """
   Space                  scrape                 .   wait a turn
   1 2 3 or Tab           study an older map     0   lay the page down
   u or Backspace         take a move back       r   start the page again
+  p                      hint: can she still win? Then p takes moves back, or
+                         lights a cell to scrape. Each further p plays a turn
   v                      watch the route        q   quit
   """
 
@@ -98,11 +98,12 @@ fn key_help(app: App) -> Str {
   if app.mode is not :playing { return "Any key goes back to the page." }
 
   match app.page.outcome {
-    :walking => "arrows walk · Space scrape · 1 2 3 study · t ages · u undo · ? help · q quit"
+    // This line has no room for dots.
+    :walking => "arrows walk  Space scrape  1 2 3 study  t ages  p hint  u undo  ? help  q quit"
     :arrived if app.is_book_finished() =>
       "She steps off the last leaf, and goes home. THE END · q quit"
     :arrived => "Enter turn the page · q quit"
-    :torn | :caught => "u undo · r start the page again · v watch the route · q quit"
+    :torn | :caught => "p hint · u undo · r start the page again · v watch the route · q quit"
   }
 }
 

@@ -420,3 +420,10 @@ test "p counts back through 5,000 waits" {
   app.hint()
   expect app.news.starts_with("This page can't be won from here. Take back 5001 moves.")
 }
+
+test "the line of keys names p until the page is won, and the help explains it" {
+  keys = screen_after(meadow(each("", "____", "{to_the_lion}..")), "").lines()[23]
+  expect keys.contains("p hint") and keys.trim().ends_with("q quit")
+  expect not screen_after(meadow(lions_meadow_route), "").contains("p hint")
+  expect screen_after(meadow("?"), "").contains("Each further p plays a turn")
+}
