@@ -2,6 +2,7 @@
 import ./book { Puzzle }
 import ./chapters { PageNumber, chapter, page_count }
 import ./grid { Spot }
+import ./guide
 import ./hints
 import ./news
 import ./page { Move, Page }
@@ -100,6 +101,23 @@ pub fn App.restart(edit self) {
 
 // Tells more each time, until one of her own moves, an undo or a restart begins it again.
 pub fn App.hint(edit self) {
+  claim self
+    == App { ..old self, page: @page, past: @past, news: @news, next_hint: @next_hint, lit: @lit }
+  claim if (old @page).outcome == :arrived {
+    self == old self
+  } else {
+    match old @next_hint {
+      // An answer and a light are free.
+      :answer | :light(_) => @page == old @page and @past == old @past
+      // She goes back to a page that she was really on, and keeps the history before it.
+      :take_back(count) => if 1 <= count <= (old @past).size {
+        @past == (old @past)[..(old @past).size - count] and @page == (old @past)[@past.size]
+      }
+      // One u takes back whatever was played.
+      :play_turn(_) => is_one_turn_on(old @past, old @page, @past, @page)
+    }
+  }
+
   if @page.outcome is :arrived { return }
 
   match copy @next_hint {
@@ -113,7 +131,20 @@ pub fn App.hint(edit self) {
   }
 }
 
+spec fn is_one_turn_on(past: [Page], page: Page, new_past: [Page], new_page: Page) -> Bool {
+  (new_past == past and is_only_turned(page, new_page))
+    or (new_past.size == past.size + 1
+      and new_past[..past.size] == past
+      and is_only_turned(page, new_past[past.size]))
+}
+
 fn App.answer(edit self) {
+  claim match @next_hint {
+    :light(way) => guide.wins(@page, way)
+    :take_back(count) => 1 <= count <= @past.size
+    :answer | :play_turn(_) => false
+  }
+
   verdict = hints.verdict(@puzzle, @page)
   @lit = none
   if verdict is :way(way) {
@@ -126,8 +157,16 @@ fn App.answer(edit self) {
 
 // Turning takes no time, so it goes with the move after it.
 fn App.play_turn(edit self, way: [Move]) {
+  claim is_one_turn_on(old @past, old @page, @past, @page)
+
   last = way.find_where(move => move is not :turn(_)) else panic("a way ends with a step")
-  for move in way[..=last] { @play(move) }
+  for turn in way[..last] {
+    invariant @past == old @past and is_only_turned(old @page, @page)
+
+    @play(turn)
+  }
+
+  @play(way[last])
   if @page.outcome is :walking {
     rest = copy way[last + 1..]
     (@lit, @next_hint) = (hints.next_goal(@page, rest).spot, :play_turn(rest))

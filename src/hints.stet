@@ -1,6 +1,7 @@
 // Works out what a hint says: whether a page can be won, and if not, how far to go back.
 import ./book { Puzzle }
 import ./grid { Spot }
+import ./guide
 import ./page { Move, Page }
 import ./parchment { Age }
 import ./tolls
@@ -9,8 +10,19 @@ import ./ways { position }
 pub type Verdict = way(List<Move>) | lost | unknown
 
 pub fn verdict(puzzle: Puzzle, page: Page) -> Verdict {
+  claim if result is :way(moves) { guide.wins(page, moves) and ways.is_way(page, moves) }
+  claim if page.outcome is :torn | :caught { result == :lost }
+
   if find_way(puzzle, page) is some(moves) { return :way(moves) }
   if is_lost(page) { :lost } else { :unknown }
+}
+
+// No list of moves wins a page that's called lost, even if it spends every scrape that's left.
+pub proof fn lost_is_certain(puzzle: Puzzle, page: Page, moves: [Move]) {
+  require page.scrapes_left < 1 << 56  // One more has to be a Size too.
+  claim if verdict(puzzle, page) == :lost {
+    not tolls.wins_for_less(page, moves, page.scrapes_left + 1)
+  }
 }
 
 // The tolls allow for ink that's too faint to read, and for any luck with beasts and currents.
@@ -44,6 +56,13 @@ fn rest_of_route(puzzle: Puzzle, page: Page) -> List<Move>? {
 // Returns how many moves to take back from a page that has no way. `past` has the page before each
 // move, oldest first.
 pub fn moves_to_take_back(puzzle: Puzzle, past: [Page]) -> Size {
+  claim 1 <= result <= past.size
+
+  // That many lead to a way or to the page's start, and one fewer leads to no way.
+  claim find_way(puzzle, past[past.size - result]) is not none
+    or position(past[past.size - result]) == position(puzzle.page)
+  claim result == 1 or find_way(puzzle, past[past.size - result + 1]) is none
+
   // There's a way from the page at `good`, and none from the one at `bad`.
   var good = past.find_last_where(page => position(page) == position(puzzle.page))
     else panic("she has left the page's start, which has a way")
@@ -52,6 +71,11 @@ pub fn moves_to_take_back(puzzle: Puzzle, past: [Page]) -> Size {
   // There's no time to search from every page. The slip is likeliest to be recent, so this strides
   // back faster and faster, but never by more than half of what's left.
   while bad - good > 1 {
+    invariant 0 <= good < bad <= past.size and stride >= 1
+    invariant find_way(puzzle, past[good]) is not none
+      or position(past[good]) == position(puzzle.page)
+    invariant bad == past.size or find_way(puzzle, past[bad]) is none
+
     probe = max(bad - stride, (good + bad) / 2)
     if find_way(puzzle, past[probe]) is not none {
       good = probe

@@ -19,6 +19,7 @@ pub fn costs_at_least(page: Page, cost: Size) -> Bool { are_fair(estimate(page, 
 // The game never calls this. Its claim says, of every list of moves, what `costs_at_least` means.
 pub fn wins_for_less(page: Page, moves: [Move], cost: Size) -> Bool {
   claim if costs_at_least(page, cost) { not result }
+  claim if page.outcome is :torn | :caught { not result }
 
   var played = copy page
   for move in moves {
