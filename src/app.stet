@@ -160,11 +160,7 @@ fn App.play_turn(edit self, way: [Move]) {
   claim is_one_turn_on(old @past, old @page, @past, @page)
 
   last = way.find_where(move => move is not :turn(_)) else panic("a way ends with a step")
-  for turn in way[..last] {
-    invariant @past == old @past and is_only_turned(old @page, @page)
-
-    @play(turn)
-  }
+  for turn in way[..last] { @play(turn) }
 
   @play(way[last])
   if @page.outcome is :walking {
