@@ -1,8 +1,8 @@
 // Plays a whole book in the built program, PROGRAM, on a terminal of its own. It works out the
 // moves from the seed on the screen, so it also shows that the seed gives the same book again.
+// Then it times a hint after 5,000 moves.
 import exec
 import net
-import settings
 import tasks
 import extra/tui
 import /src/book
@@ -42,8 +42,7 @@ fn seed_shown(screen: tui.Pane) -> u32? {
   u32.of(try (try digits).to_int())
 }
 
-fn main() {
-  program = settings.program("PROGRAM") else panic("PROGRAM isn't set")
+fn start(command: exec.Command) -> exec.Child {
   options = exec.Start {
     input: :terminal,
     output: :terminal,
@@ -52,7 +51,11 @@ fn main() {
     input_permit: exec.any_input(),
   }
 
-  :started(child) = exec.start(program, options) else panic("it didn't start")
+  :started(child) = exec.start(command, options) else panic("it didn't start")
+  child
+}
+
+fn play_book(child: exec.Child) {
   terminal = Exec.stream(child, :input) else panic("it has no terminal")
   var screen = tui.Pane.new(80, 24, 0)
   wait_for(terminal, edit screen, "q quit")
@@ -73,4 +76,32 @@ fn main() {
     while terminal.next() is not none {}
     if not exec.wait_for_end(child) is :exited(0) { panic("it didn't end cleanly") }
   })
+}
+
+fn hint_after_long_play(child: exec.Child) {
+  terminal = Exec.stream(child, :input) else panic("it has no terminal")
+  var screen = tui.Pane.new(80, 24, 0)
+  wait_for(terminal, edit screen, "q quit")
+  terminal.add("W  A  S ".bytes)
+
+  // Waiting draws nothing, so the question about quitting shows when each batch has been read.
+  for _ in 0..10 {
+    terminal.add("{".".repeat(500)}q".bytes)
+    wait_for(terminal, edit screen, "y quits")
+    terminal.add("n".bytes)
+    wait_for(terminal, edit screen, "p hint")
+  }
+
+  asked = Clock.monotonic()
+  terminal.add("p".bytes)
+  wait_for(terminal, edit screen, "This page can't be won from here. Take back 5001 moves.")
+  terminal.add("p".bytes)
+  wait_for(terminal, edit screen, "Scrapes left: 14")
+  if Clock.monotonic() - asked > 1s { panic("the hints took more than a second") }
+}
+
+fn main() {
+  program = Env.get("PROGRAM") else panic("PROGRAM isn't set")
+  play_book(start("{program}"))
+  hint_after_long_play(start("{program} --seed 21 --page 4"))
 }
