@@ -24,10 +24,33 @@ prints the options that bring you back to the page that's still to be won, as in
 | t | Mark each cell's age: k for the Kings', m the Monks', g the Giants', a blank the Surveyors' |
 | . | Wait a turn |
 | u or Backspace, r | Take a move back, start the page again |
+| p | Ask for a hint, which tells more each time |
 | v | Watch the route that the page was drawn around |
 | Enter | Turn a page that's won |
 | ? | Show the rules |
 | q | Quit. If there's a move to take back and the page isn't won, it asks first, and y quits |
+
+## Hints
+
+Hints are free. The first p says one of three things:
+- `The shrine can still be reached.` It found a way from where she stands, over ground that's
+  exposed or shown by the traces. A second p lights the next cell to scrape, or the shrine if
+  there's none, and each further p plays one turn of the way.
+- `This page can't be won from here.` That's certain, even by ink that's too faint to read.
+- `No way is known from here.` It could show neither.
+
+The last two say how many moves to take back, and a second p takes them back. Any move, undo or
+restart of your own begins the count again. So from anywhere, p alone wins the page.
+
+On v's route, the way is the rest of that route. Elsewhere a search tries the cheapest ways first.
+It gives up after 10,000 positions, and each time that it measures the distances over a newly
+scraped page counts as 60 of those. The limit is on work and not time, so the same keys bring the
+same hints.
+
+slow/hints.stet draws 16,800 sittings from 400 books. Each follows the route for a while, and then
+makes up to 12 random moves, a quarter of them scrapes. Of the 16,620 that hadn't won by then, 75.6%
+could still reach the shrine, 22.4% couldn't win, and for 2.0% no way was known. The slowest hint
+took 0.3 s, even after 5,000 more steps in those last ones.
 
 ## How far it can be trusted
 
@@ -59,6 +82,13 @@ prints the options that bring you back to the page that's still to be won, as in
   that's exposed there. This proof also stops before the drawing.
 - The page to come back to is the one in play, or the next if that's won, and there's none only
   when page 7 is won. The line that names it is only tested.
+- When a hint finds that a page can't be won, no list of moves wins it. It always finds so after a
+  hole or a catch. The words that it then shows are only tested.
+- The moves that a hint says to take back lead to a page where it finds a way, or to the page's
+  start, and one fewer leads to none. That it always finds a way at the start is only tested.
+- A hint's answer or light leaves the page and the undo history alone. Its taking back brings back
+  exactly the page that was recorded that many moves ago, and a turn that it plays is at most one
+  move to take back. p never changes the view, and does nothing on a page that's won.
 
 These cover the calls that return. It isn't proved that the game never panics.
 
@@ -68,6 +98,9 @@ These cover the calls that return. It isn't proved that the game never panics.
   It's proved that if a page passes this check, no list of moves does so. That the route spends
   exactly the rest, and so is a cheapest way, is only tested.
 
+**Checked each time a hint finds a way,** which is thrown away if it fails: it's played through, and
+has to win, with each move leaving her on ground that could be read when p was pressed.
+
 **Only tested:**
 - What's drawn. The tests read the marks of every cell off the screen in all five views, with the
   surface's colors and the margin, and compare them with the parchment. They do so on random pages
@@ -76,8 +109,12 @@ These cover the calls that return. It isn't proved that the game never panics.
 - That all of the route's ground shows from the start, that all four maps have the shrine in one
   place, and that a good page is found quickly.
 - When q asks, and that the options printed on quitting are read back as that seed and page.
+- That p alone wins from anywhere, that its turns are her ordinary moves, which cell it lights, and
+  when the count begins again.
+- That a hint says that the page can't be won whenever the scrapes are too few, and that its way is
+  as cheap as can be. On small random pages, its answers are compared with playing in every way.
 - The news, the help, and that each key makes its own move and no other. test/run.stet plays a
-  whole book in the built program.
+  whole book in the built program, and times a hint after 5,000 moves.
 
 ## Where things are
 
@@ -88,4 +125,5 @@ These cover the calls that return. It isn't proved that the game never panics.
 | tolls, proofs/tolls | The check that a page can't be won cheaply, and its proof |
 | landscape, route, shortcuts, guide | Draw four maps, lay a route, close cheaper ways, and find the moves |
 | chapters, book | What each page asks, and making it |
+| bearings, ways, hints | How far the shrine seems, the search for a way, and what a hint says |
 | app, news, ink, screen, view, main | The sitting, its words, its look and its keys |
