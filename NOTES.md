@@ -1,7 +1,11 @@
 # Notes
 
 ## Open questions about the spec
-None.
+- What should x do when a layer on the way down interrupts her? That layer may wake a beast on the
+  cell or let one onto it, or free a river that carries her off, or a beast may catch her in its
+  turn. The ticket's refusals don't cover these, and going on would scrape under a beast or at
+  another cell, perhaps through it. So x stops there, and she pays only for the layers that came
+  off.
 
 ## Rules that must always hold
 1. A scrape takes exactly one layer off the one cell ahead of her, and costs exactly one of the
@@ -26,6 +30,9 @@ None.
     page can't be won, no moves win it.
 15. From anywhere on a page, pressing p again and again wins it.
 16. A hint changes the page only by ordinary moves and ordinary undo.
+17. x never wears a hole.
+18. A refused x spends nothing, takes no turn and adds nothing to undo.
+19. One u puts back all that an x changed on the page.
 
 ## Other rules that a player would notice
 - Her goal is the shrine, which all four maps draw in one place.
@@ -61,6 +68,15 @@ None.
 - The marks are a view, like the three studies, and stay up through moves, undo and a restart. t,
   0, Esc, v and turning the page lay them down. 1, 2 and 3 replace them, Tab goes from them to the
   Kings' map, and t replaces a study.
+- While an older map is held to the light, x scrapes the cell ahead down to it, even to ground
+  that's impassable or too faint to read. Each layer is an ordinary scrape, with its own cost and
+  turn. The news is that of the last layer that came off, and the map stays up.
+- On a page that's over, x does what Space does. Otherwise it's refused for the first of these: no
+  older map is held to the light, Space would be refused, that map is already exposed there or gone,
+  or she has too few scrapes to reach it.
+- For undo and hints, a whole x is one move and counts as a scrape, even if it stopped short. A
+  refused x counts as a refused scrape. In the help, in the replay and at the question about
+  quitting, x only goes back.
 - A hint's *way* is moves that win from the page as it lies, and that stand her only on ground
   that's now exposed or shown by the traces. It spends as few scrapes as the search can manage. At
   the start, and all along v's route, it's the rest of that route, and so a cheapest one.
