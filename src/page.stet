@@ -187,13 +187,21 @@ pub fn Page.door_exit(self, spot: Spot) -> Spot? {
   if @ground(twin) == :door(spot) and @age_at(twin) == @age_at(spot) { twin } else { none }
 }
 
+// Returns why a scrape would be refused, or none if it wouldn't.
+pub fn Page.scrape_refusal(self) -> Refusal? {
+  if @outcome is not :walking { return :page_over }
+
+  target = @ahead() else return :edge
+  if @has_awake_beast(target) { return :beast_there }
+  if @scrapes_left == 0 { :no_scrapes_left } else { none }
+}
+
 fn Page.scrape(edit self) -> Report {
   proved require @outcome is :walking
 
-  target = @ahead() else return :refused(:edge)
-  if @has_awake_beast(target) { return :refused(:beast_there) }
-  if @scrapes_left == 0 { return :refused(:no_scrapes_left) }
+  if @scrape_refusal() is some(refusal) { return :refused(refusal) }
 
+  target = @ahead() else panic("a scrape at the edge is refused")
   @scrapes_left -= 1
   @wear.set(target, @wear.at(target) + 1)
   if @wear.at(target) == hole { @outcome = :torn }
