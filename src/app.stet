@@ -1,6 +1,7 @@
 // The state of a sitting, and what the player can do to it.
 import ./book { Puzzle }
 import ./chapters { PageNumber, chapter, page_count }
+import ./delve
 import ./grid { Spot }
 import ./guide
 import ./hints
@@ -25,7 +26,7 @@ pub type App {
   pub readonly number: PageNumber,
   puzzle: Puzzle,
   pub readonly page: Page,
-  // The page before each move that took a turn, oldest first.
+  // The page before each move that took a turn, oldest first. A whole delve is one move.
   past: List<Page> = [],
   pub readonly news: Text,
   pub readonly view: MapView = :surface,
@@ -72,6 +73,22 @@ spec fn is_only_turned(before: Page, after: Page) -> Bool {
     and after.beasts == before.beasts
     and after.pilgrim == before.pilgrim
     and after.outcome == before.outcome
+}
+
+// Scrapes the cell ahead down to the map that's held to the light.
+pub fn App.delve(edit self) {
+  if @page.outcome is not :walking { return @play(:scrape) }
+
+  held = if @view is :against_light(age) { age } else { none }
+  planned = delve.plan(@page, held) catch refusal {
+    (@news, @next_hint) = (news.of_refused_delve(@page, refusal), :answer)
+    return
+  }
+
+  moves_before = @past.size
+  while planned.goes_on(@page) { @play(:scrape) }
+
+  @past.truncate(moves_before + 1)  // One u takes back every layer.
 }
 
 pub fn App.undo(edit self) {

@@ -25,3 +25,9 @@ pub fn plan(page: Page, held: Age?) -> Delve {
 
   Delve { spot, age }
 }
+
+// A layer on the way down may get her caught, put a beast on the cell, or free a river that carries
+// her off. Scraping on after that would be refused, or would wear some other cell.
+pub fn Delve.goes_on(self, page: Page) -> Bool {
+  page.wear.at(@spot) < Int(@age) and page.ahead() == @spot and page.scrape_refusal() is none
+}

@@ -1,4 +1,5 @@
 // Puts what a move did, and what a hint found, into words.
+import ./delve
 import ./grid { Spot }
 import ./hints { Goal }
 import ./page { Page, Refusal, Report }
@@ -42,6 +43,15 @@ fn refusal_text(page: Page, refusal: Refusal) -> Text {
     :upstream => "The current is against her."
     :beast_there => "She dares not touch the beast."
     :no_scrapes_left => "Her knife is blunt: there are no scrapes left."
+  }
+}
+
+pub fn of_refused_delve(page: Page, refusal: delve.Refusal) -> Text {
+  match refusal {
+    :no_map_held => "Hold a map to the light first, with 1, 2 or 3."
+    :cannot_scrape(reason) => refusal_text(page, reason)
+    :not_beneath(age) => "The {age.title}' map isn't under that cell."
+    :too_few_scrapes(needed) => "That takes {needed} scrapes, and she has {page.scrapes_left}."
   }
 }
 

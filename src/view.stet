@@ -76,6 +76,7 @@ fn handle_keys(edit app: App) {
   }
 
   if ui.is_pressed(:char(' ')) { app.play(:scrape) }
+  if ui.is_pressed(:char('x')) { app.delve() }
   if ui.is_pressed(:char('.')) { app.play(:wait) }
   if ui.is_pressed(:char('u')) or ui.is_pressed(:backspace) { app.undo() }
   if ui.is_pressed(:char('r')) { app.restart() }

@@ -2,7 +2,8 @@
 import ./book { Puzzle }
 import ./chapters { PageNumber }
 import ./ink
-import ./sketch { at, cell_on, lions_meadow_route, sketch }
+import ./page { Page }
+import ./sketch { after, at, cell_on, lions_meadow_route, sketch }
 
 const right = "\x1b[C"
 const shift_down = "\x1b[1;2B"
@@ -296,7 +297,7 @@ test "the help names t, each age's beast and the decoy doors" {
 
 test "no keys break the game" (seed: u32, number: PageNumber, choices: List<u8>) {
   set_time_limit(120s)  // Each case makes a page, and runs the view for every key.
-  keys = "wasdWASD .urp0123t\t\rv?q".char_list()
+  keys = "wasdWASD x.urp0123t\t\rv?q".char_list()
   typed = choices.map(choice => "{keys[choice % keys.size]}").join("")
   expect screen_after(App.open(seed, number), typed).contains("THE SCRAPED MAP")
 }
@@ -426,4 +427,120 @@ test "the line of keys names p until the page is won, and the help explains it" 
   expect keys.contains("p hint") and keys.trim().ends_with("q quit")
   expect not screen_after(meadow(lions_meadow_route), "").contains("p hint")
   expect screen_after(meadow("?"), "").contains("Each further p plays a turn")
+}
+
+fn has_beast_at(app: App, x: Int, y: Int) -> Bool { app.page.has_awake_beast(at(x, y)) }
+
+const no_move = "There's no move to take back."
+
+test "x takes a scrape and a turn for each layer, and one u takes them all back" {
+  app = meadow("2x")
+  expect news_of(app) == "She uncovers the Monks' meadow." and app.page.scrapes_left == 16
+  expect has_beast_at(app, 18, 14) and app.view == :against_light(:monks)
+
+  undone = typed(app, "u")
+  expect undone.page == meadow("").page and undone.page.scrapes_left == 18
+  expect has_beast_at(undone, 19, 14) and news_of(typed(undone, "u")) == no_move
+}
+
+test "x stops at the last layer, and is refused once that map is exposed or gone" {
+  expect news_of(meadow("3x")) == "She uncovers the Giants' river. That's the last layer."
+  expect news_of(meadow("3xx")) == "The Giants' map isn't under that cell."
+  expect news_of(meadow("3xx1x")) == "The Kings' map isn't under that cell."
+
+  app = meadow(each("3x", "3xx", "3xx1x"))
+  expect app.page.scrapes_left == 15 and app.page.outcome == :walking
+  expect typed(app, "u").page.scrapes_left == 18
+}
+
+test "each x is a move of its own, even on one cell" {
+  expect meadow("1x3x").page.scrapes_left == 15 and meadow("1x3xu").page.scrapes_left == 17
+}
+
+test "x is refused with no map held to the light, and wherever Space would be" {
+  keys = each("x", "tx", "20x")
+  expect news_of(meadow(keys)) == "Hold a map to the light first, with 1, 2 or 3."
+  expect quits_after(App.open(21, 4), "{keys}q")
+  expect news_of(meadow("a2x")) == "The parchment ends here."
+}
+
+test "in the help, in the replay and at the question, x only goes back" {
+  expect meadow("2?x") == meadow("2") and meadow("2?x").page.scrapes_left == 18
+  aside = each("?", "v", "q")
+  expect meadow("d2{aside}x") == meadow("d2{aside}n")
+  expect meadow("d2{aside}x").page == meadow("d").page
+}
+
+test "x scrapes down to ground that's too faint to read, or impassable" {
+  expect screen_after(meadow("W"), "").contains("3 Giants    too faint")
+  (keys, ground) = each(("W3x", "meadow"), ("A3x", "lake"))
+  expect news_of(meadow(keys)) == "She uncovers the Giants' {ground}. That's the last layer."
+  expect meadow(keys).page.scrapes_left == 15
+}
+
+test "on a page that's over, x does what Space does" {
+  expect meadow("____W2x").page == meadow("____").page
+  expect meadow("____W2x").page.scrapes_left == 14
+
+  over = each("____", "____p", "{to_the_lion}..", lions_meadow_route) + each("", "2")
+  expect meadow("{over}x") == meadow("{over}_")
+}
+
+test "x says how many scrapes it takes when she has too few, and can spend her last" {
+  low = meadow("W3xAxSxDxsAxD_")
+  expect low.page.pilgrim == at(1, 14) and low.page.scrapes_left == 2
+  expect news_of(typed(low, "Sx")) == "That takes 3 scrapes, and she has 2."
+  expect typed(low, "Sx").page == typed(low, "S").page
+
+  blunt = typed(low, "SxDx")
+  expect news_of(blunt) == "She uncovers the Giants' road. That's the last layer."
+  expect blunt.page.scrapes_left == 0
+  expect news_of(typed(blunt, "Sx")) == "Her knife is blunt: there are no scrapes left."
+}
+
+test "a page can be won with x in place of Space" {
+  expect news_of(meadow("dds1xsdsss3xsDxdxdxdxddddddddddwwdwwwD2xdxdSxsddww"))
+    == "She kneels at the shrine, with 4 scrapes to spare."
+}
+
+test "for hints, x is one scrape, and a refused x is a refused Space" {
+  expect news_of(meadow("ppdds1x")) == "She uncovers the Kings' door."
+  expect meadow("ppdds1x").lit is none
+  expect meadow("ppx").lit == at(3, 15) and news_of(meadow("ppxp")) == reachable
+  expect news_of(meadow("pp1xp")) == reachable
+
+  expect news_of(meadow("W2xA3xp"))
+    == "This page can't be won from here. Take back 1 move.\nAnother p takes it back."
+  expect meadow("W2xA3xpp").page.scrapes_left == 16
+}
+
+// Checks that 3x stops after this many layers, just as Spaces would leave the page, and is one
+// move.
+fn cut_short(take page: Page, layers: Int) -> App {
+  start = App.new(42, 1, Puzzle { page, solution: [] })
+  (app, by_hand) = (typed(start, "3x"), typed(start, "_".repeat(layers)))
+  expect app.page == by_hand.page and app.news == by_hand.news
+  expect app.page.scrapes_left == start.page.scrapes_left - layers
+  expect typed(app, "u").page == start.page and typed(app, "uu").news == no_move
+  app
+}
+
+test "x stops when it wakes a beast on the cell, so that she still has her move" {
+  app = cut_short(sketch([".~/.", "^~", "^B"]), 2)
+  expect app.news == "She uncovers the Monks' meadow. A bear wakes!"
+  expect typed(app, "x").news == "She dares not touch the beast."
+}
+
+test "x stops when a beast springs onto the cell" {
+  expect has_beast_at(cut_short(after(sketch([".~", "^.B"], worn: "001"), "z"), 1), 1, 0)
+}
+
+test "x stops when a beast catches her" {
+  expect cut_short(sketch([".~/B"]), 2).news == "The hound has her."
+}
+
+test "x stops when a river carries her off, and doesn't tear the cell that she then faces" {
+  app = cut_short(after(sketch([".~~~~", "^>>>>"], worn: "01013"), "e"), 1)
+  expect app.page.pilgrim == at(3, 0) and app.page.outcome == :walking
+  expect app.news.ends_with("The river flows again, and takes her with it.")
 }
