@@ -35,10 +35,10 @@ const help = """
              exposed land of their own age. Turning and studying take no time.
              Surveyors' hound H, Kings' lion L, Monks' bear B, Giants' wyrm W.
 
-  arrows, WASD or HJKL   walk, or face what's in her way
-  the same with Shift    turn without walking   t   mark the ages
-  Space                  scrape                 .   wait a turn
-  1 2 3 or Tab           study an older map     0   lay the page down
+  arrows, WASD or HJKL   walk, or face what's in her way. With Shift, only turn
+  Space                  scrape one layer       .   wait a turn
+  1 2 3 or Tab           study an older map     x   scrape down to that map
+  0 or Esc               lay the page down      t   mark the ages
   u or Backspace         take a move back       r   start the page again
   p                      hint: can she still win? Then p takes moves back, or
                          lights a cell to scrape. Each further p plays a turn
@@ -121,13 +121,8 @@ fn draw_map(edit desk: Frame, app: App, beat: Int) {
 
   if app.view is :ages { draw_ages_caption(edit desk, app.shown_page()) }
   if app.view is :against_light(age) {
-    caption = " Against the light: the {age.title}' map. 0 lays it down."
-    desk.put(
-      map_left,
-      map_top - 1,
-      caption.pad_end(2 * grid.width),
-      ink.style(ink.black, ink.paper(age), bold: true),
-    )
+    caption = " Against the light: the {age.title}' map. x scrapes down to it. 0 lays it down. "
+    desk.put(map_left, map_top - 1, caption, ink.style(ink.black, ink.paper(age), bold: true))
   }
 }
 

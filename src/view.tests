@@ -544,3 +544,11 @@ test "x stops when a river carries her off, and doesn't tear the cell that she t
   expect app.page.pilgrim == at(3, 0) and app.page.outcome == :walking
   expect app.news.ends_with("The river flows again, and takes her with it.")
 }
+
+test "the caption and the help explain x" {
+  (keys, title) = each(("1", "Kings"), ("2x", "Monks"), ("3", "Giants"))
+  expect screen_after(meadow(keys), "").lines()[1].trim()
+    == "Against the light: the {title}' map. x scrapes down to it. 0 lays it down."
+  expect screen_after(meadow("?"), "")
+    .contains("study an older map     x   scrape down to that map")
+}
