@@ -24,7 +24,7 @@ test "undoing retraces any play exactly" (
   expect app.past.is_empty()
 }
 
-type Stray = move(Move) | undo | restart | hint
+type Stray = move(Move) | delve(Age) | undo | restart | hint
 
 fn strayed(seed: u32, number: PageNumber, lead: u8, strays: [Stray]) -> App {
   var app = App.open(seed, number)
@@ -32,6 +32,10 @@ fn strayed(seed: u32, number: PageNumber, lead: u8, strays: [Stray]) -> App {
   for stray in strays {
     match stray {
       :move(move) => app.play(move)
+      :delve(age) => {
+        app.view = :against_light(age)
+        app.delve()
+      }
       :undo => app.undo()
       :restart => app.restart()
       :hint => app.hint()
@@ -87,4 +91,48 @@ test "from anywhere, p takes back just what it said, and then wins on ground tha
   }
 
   expect app.page.outcome == :arrived
+}
+
+// Presses Space as a careful player would, to get the cell ahead down to this map.
+fn scraped_by_hand(take app: App, age: Age) -> App {
+  spot = app.page.ahead() else return app
+  presses = Int(age) - app.page.wear.at(spot)
+  if presses > app.page.scrapes_left { return app }
+
+  for _ in 0..presses {
+    var next = copy app
+    next.play(:scrape)
+    if next.page.wear.at(spot) == app.page.wear.at(spot) { break }
+    app = next
+  }
+
+  app
+}
+
+// Beasts and rivers seldom cut a delve short on a book's page, so this tries every cell of a
+// jumble.
+test "a delve does what counting presses of Space would, and is one move" (seed: u32) {
+  set_time_limit(120s)  // Each case delves some hundreds of times.
+  first = sketch.jumble(seed)
+  for at, start in grid.all_spots {
+    if first.ground(start)?.bears_pilgrim() != true or first.has_awake_beast(start) { continue }
+
+    page = Page.new(first.parchment, first.wear, first.beasts, start, at % 5)
+    var before = App.new(0, 1, Puzzle { page, solution: [] })
+    before.play(:turn(grid.Direction.all[at % 4]))
+    if at % 7 < 3 { before.play(:wait) }
+
+    age = Age.all[1 + at % 3]
+    before.study(:against_light(age))
+    var app = copy before
+    app.delve()
+
+    by_hand = scraped_by_hand(before, age)
+    expect app.page == by_hand.page and app.page.outcome != :torn and app.view == before.view
+    if app.page == before.page {
+      expect app.past == before.past
+    } else {
+      expect app.news == by_hand.news and app.past == before.past + [before.page]
+    }
+  }
 }

@@ -1,6 +1,6 @@
 // Plays a whole book in the built program, PROGRAM, on a terminal of its own. It works out the
 // moves from the seed on the screen, so it also shows that the seed gives the same book again.
-// Then it times a hint after 5,000 moves.
+// Then it times a hint, and an x, after 5,000 moves.
 import exec
 import net
 import tasks
@@ -91,6 +91,13 @@ fn hint_after_long_play(child: exec.Child) {
     terminal.add("n".bytes)
     wait_for(terminal, edit screen, "p hint")
   }
+
+  pressed = Clock.monotonic()
+  terminal.add("D3x".bytes)
+  wait_for(terminal, edit screen, "Scrapes left: 10")
+  terminal.add("u0".bytes)
+  wait_for(terminal, edit screen, "Scrapes left: 13")
+  if Clock.monotonic() - pressed > 1s { panic("x and its undo took more than a second") }
 
   asked = Clock.monotonic()
   terminal.add("p".bytes)
