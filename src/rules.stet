@@ -1,6 +1,6 @@
-// The rules of a turn, as terms for the claims in page.stet. None of this is built. It's written
-// apart from the code that it judges, and calls none of that code's helpers, so that one slip can't
-// change both.
+// The rules of a turn, as terms for the claims in page.stet and app.stet. None of this is built.
+// It's written apart from the code that it judges, and calls none of that code's helpers, so that
+// one slip can't change both.
 import ./grid { Direction, Grid, Spot }
 import ./page { Beast, Depth, Move, Page, Report }
 import ./parchment { Age, Parchment, Terrain }
@@ -54,6 +54,20 @@ spec fn report_of_scrape(page: Page) -> Report {
   target = page.pilgrim.next(page.facing) else return :refused(:edge)
   if is_held(page.beasts, page.wear, target) { return :refused(:beast_there) }
   if page.scrapes_left > 0 { :scraped } else { :refused(:no_scrapes_left) }
+}
+
+// Whether she can begin to scrape `spot`, the cell ahead, down to this map.
+pub spec fn can_delve(page: Page, spot: Spot, age: Age) -> Bool {
+  report_of(page, :scrape) == :scraped
+    and page.wear.at(spot) < Int(age) <= page.wear.at(spot) + page.scrapes_left
+}
+
+// She has reached that map, or else a beast or a river has stopped her short of it.
+pub spec fn is_delve_over(page: Page, spot: Spot, age: Age) -> Bool {
+  is_stopped = page.outcome == :caught
+    or is_held(page.beasts, page.wear, spot)
+    or page.pilgrim.next(page.facing) != spot
+  page.wear.at(spot) == Int(age) or (page.wear.at(spot) < Int(age) and is_stopped)
 }
 
 // Where a step leaves her, before any river has carried her.
