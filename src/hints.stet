@@ -72,6 +72,8 @@ pub fn moves_to_take_back(puzzle: Puzzle, past: [Page]) -> Size {
   // back faster and faster, but never by more than half of what's left.
   while bad - good > 1 {
     invariant 0 <= good < bad <= past.size and stride >= 1
+
+    // This is why one move fewer leads to no way.
     invariant bad == past.size or find_way(puzzle, past[bad]) is none
 
     probe = max(bad - stride, (good + bad) / 2)
