@@ -21,6 +21,7 @@ prints the options that bring you back to the page that's still to be won, as in
 | Arrows, WASD or HJKL | Walk, or face what's in her way. With Shift, turn without walking |
 | Space | Scrape one layer off the cell that she faces |
 | 1, 2, 3 or Tab | Hold an older map to the light. 0 or Esc lays the page down |
+| x | Scrape the cell that she faces down to the map that's held to the light |
 | t | Mark each cell's age: k for the Kings', m the Monks', g the Giants', a blank the Surveyors' |
 | . | Wait a turn |
 | u or Backspace, r | Take a move back, start the page again |
@@ -29,6 +30,17 @@ prints the options that bring you back to the page that's still to be won, as in
 | Enter | Turn a page that's won |
 | ? | Show the rules |
 | q | Quit. If there's a move to take back and the page isn't won, it asks first, and y quits |
+
+## Scraping down to a map
+
+Hold an older map to the light, and x scrapes the cell ahead down to it, even if its ground there is
+impassable or too faint to read. It never wears a hole. Each layer costs one scrape and takes one
+turn, so the beasts move meanwhile. The map stays up, and one u takes back the whole x.
+
+x is refused, at no cost, if no older map is held up, if Space would be refused, if that map is
+already exposed there or gone, or if she has too few scrapes to reach it. It stops short if a beast
+wakes on the cell, springs onto it or catches her, or if a river carries her away from it. She then
+pays only for the layers that came off. For hints, an x is one move, and counts as a scrape.
 
 ## Hints
 
@@ -75,6 +87,12 @@ took 0.3 s, even after 5,000 more steps in those last ones.
   heavy ink below it, with any beast asleep on them. The proof stops before the drawing.
 - The page is recorded before each move that takes a turn, and before a restart that changes it.
   Undo brings back exactly the page that was recorded last.
+- x never wears a hole. It wears only the cell that she faced, and leaves the page just as that many
+  scrapes would. It goes down to the map that's held up and no further, and stops short only if
+  she's caught, a beast is awake on the cell or she no longer faces it. The view stays as it was.
+- x scrapes exactly when a map is held up, a scrape wouldn't be refused, that map is under the cell
+  and she has the scrapes to reach it. The page is then recorded once, as it was before the x.
+  Otherwise the page and the undo history are left alone. Which refusal it gives is only tested.
 - A page turns only once it's won, and then to the next page of the same book.
 - Putting the question about quitting, going back from it, and changing the view leave the page and
   the undo history as they were. That q and t do no more than those is only tested.
@@ -113,15 +131,18 @@ has to win, with each move leaving her on ground that could be read when p was p
   when the count begins again.
 - That a hint says that the page can't be won whenever the scrapes are too few, and that its way is
   as cheap as can be. On small random pages, its answers are compared with playing in every way.
+- That x's news is its last layer's, and that it puts out a lit cell unless it's refused. On random
+  pages, x is compared with counting presses of Space.
 - The news, the help, and that each key makes its own move and no other. test/run.stet plays a
-  whole book in the built program, and times a hint after 5,000 moves.
+  whole book in the built program, and times a hint and an x after 5,000 moves.
 
 ## Where things are
 
 | In src/ | |
 |-|-|
 | grid, parchment, page, traces | The rules |
-| rules | A turn, stated again for the claims that judge page |
+| delve | When x may scrape down to a map, and when it stops |
+| rules | A turn and a delve, stated again for the claims that judge page and app |
 | tolls, proofs/tolls | The check that a page can't be won cheaply, and its proof |
 | landscape, route, shortcuts, guide | Draw four maps, lay a route, close cheaper ways, and find the moves |
 | chapters, book | What each page asks, and making it |
