@@ -66,49 +66,60 @@ took 0.3 s, even after 5,000 more steps in those last ones.
 
 ## How far it can be trusted
 
-**Proved,** for every page and every move:
+**Proved,** for every page and every move. The proofs cover the game's rules and what it works out.
+They stop short of the keys and the screen, so what each key does, what's drawn, and the words and
+numbers in a message are only tested. It also isn't proved that the game never crashes.
+
+Moves:
 - A scrape takes exactly one layer off the cell ahead and costs exactly one. No other move wears
-  the page or spends the allowance. While the page is in play, a scrape is refused only at its edge,
-  at a beast that's awake, or when none are left.
+  the page or spends the allowance. While the page is in play, a scrape is refused only at the
+  page's edge, at a beast that's awake, or when she has none left.
 - A step takes her one cell that way. While the page is in play, it's refused only at the edge, at
   ground that she can't cross, against a river's flow or at a beast that's awake. A door takes her
   to its twin exactly when both ends are exposed, on the same map.
 - An exposed river carries her until the next cell isn't exposed river of its age, if the river
   has an end. That every river in a book has one is only tested.
 - She never stands in a lake, a forest, a crag, a wall or a hole.
-- In a turn she acts, then a river carries her, and then the beasts move. Turning and refused moves
-  give neither any time.
+- In a turn she acts, then a river carries her, and then the beasts move. Facing another way takes
+  no turn, and nor does a refused move.
 - A covered beast stays put. An exposed one crouches, and in its next turn springs one cell closer
   to her if it can, the longer way first, and only onto free, exposed, dry land of its own age.
   She's caught exactly when a beast is awake on her cell.
-- A page with a hole is lost, and only a hole tears it. A step onto the shrine wins the page, and
-  nothing else does.
-- What can be read of a covered cell is what's really there. That's the next layer down and any
-  heavy ink below it, with any beast asleep on them. The proof stops before the drawing.
-- The page is recorded before each move that takes a turn, and before a restart that changes it.
-  Undo brings back exactly the page that was recorded last.
-- x never wears a hole. It wears only the cell that she faced, and leaves the page just as that many
-  scrapes would. It goes down to the map that's held up and no further, and stops short only if
-  she's caught, a beast is awake on the cell or she no longer faces it. The view stays as it was.
-- x scrapes exactly when a map is held up, a scrape wouldn't be refused, that map is under the cell
-  and she has the scrapes to reach it. The page is then recorded once, as it was before the x.
-  Otherwise the page and the undo history are left alone. Which refusal it gives is only tested.
-- A page turns only once it's won, and then to the next page of the same book.
-- Putting the question about quitting, going back from it, and changing the view leave the page and
-  the undo history as they were. That q and t do no more than those is only tested.
-- With the ages marked, each cell but hers, a hole or an awake beast's gets the mark of the map
-  that's exposed there. This proof also stops before the drawing.
-- The page to come back to is the one in play, or the next if that's won, and there's none only
-  when page 7 is won. The line that names it is only tested.
-- When a hint finds that a page can't be won, no list of moves wins it. It always finds so after a
-  hole or a catch. The words that it then shows are only tested.
-- The moves that a hint says to take back lead to a page where it finds a way, or to the page's
-  start, and one fewer leads to none. That it always finds a way at the start is only tested.
-- A hint's answer or light leaves the page and the undo history alone. Its taking back brings back
-  exactly the page that was recorded that many moves ago, and a turn that it plays is at most one
-  move to take back. p never changes the view, and does nothing on a page that's won.
+- A page is spoiled exactly when it has a hole. A step onto the shrine wins it, and nothing else
+  does.
+- Undo brings back the page exactly as it was before her last step, scrape, wait or x, or before a
+  restart that changed it.
 
-These cover the calls that return. It isn't proved that the game never panics.
+Scraping down with x:
+- x never wears a hole. It wears only the cell that she faced, and leaves the page just as that many
+  scrapes would. The map stays up.
+- It goes down to the map that's held up and no further. It stops short only if she's caught, a
+  beast is awake on the cell or she no longer faces it.
+- It scrapes exactly when a map is held up, a scrape wouldn't be refused, that map is under the cell
+  and she has the scrapes to reach it. One undo then brings back the page as it was before the x.
+  A refused x leaves the page and the undo history alone.
+
+Looking, and turning the page:
+- What can be read of a covered cell is what's really there. That's the next layer down and any
+  heavy ink below it, with any beast asleep on them.
+- With the ages marked, each cell but hers, a hole or an awake beast's gets the mark of the map
+  that's exposed there.
+- Holding a map to the light, marking the ages, and the question about quitting leave the page and
+  the undo history alone. That the help and the replay do so too is only tested.
+- A page turns only once it's won, and then to the next page of the same book.
+- The page to come back to is the one in play, or the next if that's won. There's none only when
+  page 7 is won.
+
+Hints:
+- When a hint finds that a page can't be won, no moves win it. It always finds so after a hole or a
+  catch.
+- Going back as many moves as a hint works out leads to where it finds a way, or to the page's
+  start. With one fewer it finds none. That needn't be the fewest moves that would do. It's only
+  tested that p takes back that many, and that it always finds a way at the start.
+- A hint's answer or light leaves the page and the undo history alone. Its taking back brings back
+  an earlier page exactly. A turn that it plays is at most one move to take back, though undoing it
+  may leave her facing another way.
+- p never changes the view, and does nothing on a page that's won.
 
 **Checked each time a page is made,** and the page is thrown away if it fails:
 - Its route is played through, beasts and all, and has to win within the allowance.
@@ -131,8 +142,8 @@ has to win, with each move leaving her on ground that could be read when p was p
   when the count begins again.
 - That a hint says that the page can't be won whenever the scrapes are too few, and that its way is
   as cheap as can be. On small random pages, its answers are compared with playing in every way.
-- That x's news is its last layer's, and that it puts out a lit cell unless it's refused. On random
-  pages, x is compared with counting presses of Space.
+- Which refusal x gives, that its news is its last layer's, and that it puts out a lit cell unless
+  it's refused. On random pages, x is compared with counting presses of Space.
 - The news, the help, and that each key makes its own move and no other. test/run.stet plays a
   whole book in the built program, and times a hint and an x after 5,000 moves.
 
