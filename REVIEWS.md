@@ -46,3 +46,48 @@ These follow the notes as they're written, but could hurt a player.
   steps.
 - In a terminal: x twice, x and r with undo, the help, the replay, Esc, shrinking the window, Ctrl-C
   and Ctrl-Z at the question about quitting, the largest seed, bad options, and no terminal.
+
+## 2027-01-07, a second look, at f15d55a
+
+No new bug. The code hasn't changed since the review above, so its two bugs are still open. Keys and
+cells are written as they are there.
+
+### For the owner to decide
+
+Each was seen in the built program. None breaks a rule in the notes, but each could hurt a player.
+- **Doing just what the light says can lose the page.** With `--seed 297 --page 4` and `dddadddpp`,
+  she faces the lit cell, and the news is `Scrape the lit cell down to the Giants' orchard.` Then
+  `3x` gives `The lion has her.` The hint's way steps aside between the second layer and the third,
+  and nothing says so. p alone does win. Scraping straight down got her caught in 51 of 351,743
+  positions, and left no way in 4 more.
+- **Two exposed doors can show the same number and not be twins.** `--seed 1 --page 3` begins with
+  `∩1` at (24, 1) on the Monks' map and at (22, 15) on the Giants'. They're the only exposed doors,
+  and look alike without color until t is pressed. The help says that doors `lead to the twin with
+  the same number, if both are exposed`, and doesn't say that each map has its own numbers. About 1
+  page in 44 begins with such a pair.
+- **Backspace does nothing on a terminal that sends it as Ctrl-H** (byte 8). It doesn't undo, or
+  close the help. u still works.
+- **Undoing a restart of a lost page doesn't say that it's lost.** After `--seed 21 --page 4` and
+  `____ru`, steps and scrapes are refused while the news stays at `She takes a move back.`
+- **p can advise going back from a page that can still be won over ground that she can read.** With
+  `--seed 4460 --page 4` and `dddss_sddss__d`, it says `No way is known from here. Take back 2
+  moves.` One Space later it finds a way, which wins. In 33 of 5,464 such answers, it found a way
+  one turn later that would have been a way before.
+- **A light can, very rarely, name ground that's too faint to read.** With `--seed 5200 --page 5`
+  and `ddsssddww_s.s.s_a_w_ddpp`, it names the Monks' meadow at (7, 15), which is blank against the
+  light. She never stands there. This came up once in the 351,743 positions.
+
+### What was tried, and held
+- Every page of 25,000 more books, with the 10,000 largest seeds among them. Nothing panicked, no
+  river runs in a ring, the allowance fits the margin, and each route uses the door, river and
+  sleeper that its chapter plans.
+- Those 351,743 positions came from straying, following part of a hint, and straying again. Against
+  a separate search that only walks, no hint missed a walk to the shrine or asked for a scrape where
+  walking would do. slow/hints.stet still gives README.md's percentages.
+- The colors that are really sent to a terminal of 256, on 56 pages in all five views. No two ages
+  share a paper, the shrine's gold aside, and no ink comes out the same as its paper.
+- Other terminals' arrows and function keys, a key that arrives in two pieces, pasted text, bytes
+  that aren't UTF-8, keys typed ahead of quitting, a dumb or unset TERM, and sizes from 0 by 0 to
+  1000 by 500.
+- Four signals during the replay, closing the terminal, and redirected input or output.
+- Keys slow down as the history grows, but only to about 8 ms each after 25,000 moves, in 80 MB.
