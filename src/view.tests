@@ -552,3 +552,25 @@ test "the caption and the help explain x" {
   expect screen_after(meadow("?"), "")
     .contains("study an older map     x   scrape down to that map")
 }
+
+const to_the_orchard = "Scrape the lit cell down to the Giants' orchard."
+const warning = "Doing it all right now would get her caught. Another p shows how."
+
+test "the light warns if scraping straight down would get her caught, whichever way she faces" {
+  app = typed(App.open(297, 4), each("dddadddpp", "dddadddWpp"))
+  expect app.lit == at(7, 6) and app.page.scrapes_left == 20
+  expect news_of(app) == "{to_the_orchard}\n{warning}"
+  expect news_of(typed(app, "p")) == "She uncovers the Kings' lake." and spare_after_hints(app) == 4
+  expect news_of(typed(app, "D3x")) == "The lion has her."
+}
+
+test "the light warns of a single layer too, but not once she has dodged" {
+  early = typed(App.open(297, 4), "dddadddppppDpp")
+  expect early.lit == at(7, 6) and early.page.scrapes_left == 18
+  expect early.page.age_at(at(7, 6)) == :monks and news_of(early) == "{to_the_orchard}\n{warning}"
+
+  dodged = typed(App.open(297, 4), "dddadddppppppDpp")
+  expect dodged.lit == at(7, 6) and news_of(dodged) == to_the_orchard
+  expect news_of(typed(dodged, "3x")) == "She uncovers the Giants' orchard. That's the last layer."
+  expect news_of(meadow(each("pp", "ddspp"))) == "Scrape the lit cell down to the Kings' door."
+}
