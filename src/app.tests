@@ -136,3 +136,36 @@ test "a delve does what counting presses of Space would, and is one move" (seed:
     }
   }
 }
+
+// Asks afresh for a light, and does what its words say if the cell is beside her.
+fn check_warning(take app: App) {
+  app.play(:turn(app.page.facing))
+  for _ in 0..2 { app.hint() }
+
+  named = Age.all.first_where(age => app.news.contains("down to the {age.title}'"))
+  towards = grid.Direction.all.first_where(way => app.page.pilgrim.next(way) == app.lit)
+  var obeyed = copy app
+  if named is some(age) and towards is some(direction) {
+    obeyed.play(:turn(direction))
+    obeyed = scraped_by_hand(obeyed, age)
+  }
+
+  expect app.news.contains("would get her caught") == (obeyed.page.outcome == :caught)
+}
+
+// Such a catch is very rare in a book, but comes up about once in ten lairs.
+test "a light warns exactly when scraping straight down to its map gets her caught" (
+  seeds: [u32; 4],
+) {
+  for seed in seeds {
+    var app = App.new(0, 1, Puzzle { page: sketch.lair(seed), solution: [] })
+    if hints.verdict(app.puzzle, app.page) is not :way(_) { continue }
+
+    for _ in 0..2 { app.hint() }
+    while app.page.outcome == :walking {
+      check_warning(app)
+      app.hint()
+      expect not app.news.contains("would get her caught")
+    }
+  }
+}

@@ -106,6 +106,35 @@ pub fn nook(seed: u32) -> Page {
   Page.new(parchment, wear, beasts, start, rng.below(3))
 }
 
+// A random page of five cells by three, where she has to scrape across a lake with beasts about.
+pub fn lair(seed: u32) -> Page {
+  var rng = random.new(seed), parchment = Parchment.filled(:crag)
+  var wear = Grid.filled<Depth>(0), beasts = List<Beast>()
+  spots = grid.all_spots.filter(spot => spot.x < 5 and spot.y < 3)
+  for spot in spots {
+    if rng.chance(0.3) { wear.set(spot, 1) }
+    for age in Age.all {
+      is_lake = spot.x == 3 and Int(age) <= 1 + rng.below(2)
+      terrain: Terrain = if rng.chance(0.85) { :meadow } else { :river(:south) }
+      parchment.draw(age, spot, if is_lake { :lake } else { terrain })
+      parchment.ink_heavily(age, spot)
+    }
+  }
+
+  (start, shrine) = (at(0, 0), at(4, 2))
+  for age in Age.all {
+    parchment.draw(age, start, :meadow)
+    parchment.draw(age, shrine, :shrine)
+    for bed in rng.sample(spots[1..], 2) {
+      if wear.at(bed) <= Int(age) and parchment.terrain(age, bed).bears_beast() {
+        beasts.push(Beast { age, spot: bed })
+      }
+    }
+  }
+
+  Page.new(parchment, wear, beasts, start, 4)
+}
+
 // Plays the page in every way, and returns the fewest scrapes that win it. Unless `reads_all`, she
 // stays off any ground that's too faint to read at first.
 pub fn cheapest_win(first: Page, reads_all: Bool) -> Int? {
