@@ -33,6 +33,8 @@
 17. x never wears a hole.
 18. A refused x spends nothing, takes no turn and adds nothing to undo.
 19. One u puts back all that an x changed on the page.
+20. If the second p lights a cell beside her and gives no warning, scraping straight down to its map
+    never gets her caught. If it warns, that does.
 
 ## Other rules that a player would notice
 - Her goal is the shrine, which all four maps draw in one place.
@@ -89,6 +91,9 @@
 - With a way, the second p lights the next cell to scrape and names the ground to scrape it down to,
   or lights the shrine if there's none. Each further p plays one turn, with only the usual news, and
   lights what's next. One u takes that turn back, and leaves her facing the cell if it was a scrape.
+- If the second p lights a cell beside her, and facing it and scraping down to the named map with x
+  would get her caught, its news has a second line: `Doing it all right now would get her caught.
+  Another p shows how.` No further p repeats it.
 - A lit cell keeps its characters, and stands out with or without color, in every view but the
   replay. A scrape, u, r, a fresh first answer or the page's end puts it out. Walking, turning,
   waiting and a refused scrape don't.

@@ -54,6 +54,11 @@ Hints are free. The first p says one of three things:
 The last two say how many moves to take back, and a second p takes them back. Any move, undo or
 restart of your own begins the count again. So from anywhere, p alone wins the page.
 
+The light says what to scrape, not when or from which side. If the second p lights a cell beside
+her, and scraping straight down to its map right now would get her caught, the news warns of that,
+and further p's show how it's done. It warns only of this catch: not of one from another side or in
+a later turn, nor of a scrape that would leave her no way.
+
 On v's route, the way is the rest of that route. Elsewhere a search tries the cheapest ways first.
 It gives up after 10,000 positions, and each time that it measures the distances over a newly
 scraped page counts as 60 of those. The limit is on work and not time, so the same keys bring the
@@ -140,6 +145,8 @@ has to win, with each move leaving her on ground that could be read when p was p
 - When q asks, and that the options printed on quitting are read back as that seed and page.
 - That p alone wins from anywhere, that its turns are her ordinary moves, which cell it lights, and
   when the count begins again.
+- That the light warns exactly when scraping straight down would get her caught. On small random
+  pages full of beasts, each light is compared with doing what it says.
 - That a hint says that the page can't be won whenever the scrapes are too few, and that its way is
   as cheap as can be. On small random pages, its answers are compared with playing in every way.
 - Which refusal x gives, that its news is its last layer's, and that it puts out a lit cell unless

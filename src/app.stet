@@ -2,7 +2,7 @@
 import ./book { Puzzle }
 import ./chapters { PageNumber, chapter, page_count }
 import ./delve
-import ./grid { Spot }
+import ./grid { Direction, Spot }
 import ./guide
 import ./hints
 import ./news
@@ -194,7 +194,8 @@ pub fn App.hint(edit self) {
     :take_back(count) => for _ in 0..count { @undo() }
     :light(way) => {
       goal = hints.next_goal(@page, way)
-      (@news, @lit, @next_hint) = (news.of_goal(@page, goal), goal.spot, :play_turn(way))
+      @news = news.of_goal(@page, goal, @would_be_caught(goal))
+      (@lit, @next_hint) = (goal.spot, :play_turn(way))
     }
     :play_turn(way) => @play_turn(way)
   }
@@ -222,6 +223,18 @@ fn App.answer(edit self) {
     count = hints.moves_to_take_back(@puzzle, @past)
     (@news, @next_hint) = (news.no_way(verdict is :lost, count), :take_back(count))
   }
+}
+
+// Whether the goal is beside her, and facing it and pressing x would get her caught. A way may
+// dodge a beast first, or between two layers.
+fn App.would_be_caught(self, goal: hints.Goal) -> Bool {
+  age = goal.age else return false
+  towards = Direction.all.first_where(way => @page.pilgrim.next(way) == goal.spot) else return false
+
+  var trial = App { ..self, past: [], view: :against_light(age) }
+  trial.play(:turn(towards))
+  trial.delve()
+  trial.page.outcome is :caught
 }
 
 // Turning takes no time, so it goes with the move after it.

@@ -119,7 +119,7 @@ test "a delve does what counting presses of Space would, and is one move" (seed:
 
     page = Page.new(first.parchment, first.wear, first.beasts, start, at % 5)
     var before = App.new(0, 1, Puzzle { page, solution: [] })
-    before.play(:turn(grid.Direction.all[at % 4]))
+    before.play(:turn(Direction.all[at % 4]))
     if at % 7 < 3 { before.play(:wait) }
 
     age = Age.all[1 + at % 3]
@@ -143,7 +143,7 @@ fn check_warning(take app: App) {
   for _ in 0..2 { app.hint() }
 
   named = Age.all.first_where(age => app.news.contains("down to the {age.title}'"))
-  towards = grid.Direction.all.first_where(way => app.page.pilgrim.next(way) == app.lit)
+  towards = Direction.all.first_where(way => app.page.pilgrim.next(way) == app.lit)
   var obeyed = copy app
   if named is some(age) and towards is some(direction) {
     obeyed.play(:turn(direction))

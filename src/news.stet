@@ -89,7 +89,13 @@ pub fn no_way(is_certain: Bool, count: Size) -> Text {
   "{answer} Take back {count} {moves}.\nAnother p takes {them} back."
 }
 
-pub fn of_goal(page: Page, goal: Goal) -> Text {
+pub fn of_goal(page: Page, goal: Goal, would_be_caught: Bool) -> Text {
   age = goal.age else return "No more scraping is needed."
-  "Scrape the lit cell down to the {age.title}' {page.parchment.terrain(age, goal.spot).noun()}."
+  ground = page.parchment.terrain(age, goal.spot)
+  var text = "Scrape the lit cell down to the {age.title}' {ground.noun()}."
+  if would_be_caught {
+    text.add("\nDoing it all right now would get her caught. Another p shows how.")
+  }
+
+  text
 }
