@@ -355,6 +355,29 @@ test "each further p plays a turn as her own keys would, and one u takes it back
   expect news_of(meadow("pppuu")) == "There's no move to take back."
 }
 
+test "taking back a step that p played leaves her facing as she did before" {
+  (keys, spot, facing) = each(
+    ("S", at(1, 13), Direction.south),
+    ("dW", at(2, 13), Direction.north),
+    ("sA", at(1, 14), Direction.west),
+  )
+  undone = meadow("{keys}pppu").page
+  expect undone.pilgrim == spot and undone.facing == facing and undone == meadow(keys).page
+  expect meadow("Spppu_").page.age_at(at(1, 14)) == :kings
+}
+
+// This page's route begins with a wait, facing east.
+test "taking back a wait that p played does too" {
+  waited = typed(App.open(16, 4), "Sppp")
+  expect waited.page == typed(App.open(16, 4), ".").page
+  expect typed(waited, "u").page == typed(App.open(16, 4), "S").page
+}
+
+test "taking back a scrape that p played leaves her facing the cell" {
+  undone = meadow("ddsWpppu").page
+  expect undone.pilgrim == at(3, 14) and undone.facing == :south and undone.scrapes_left == 18
+}
+
 test "a cell stays lit until a scrape, an undo, a restart, a fresh answer or the page's end" {
   expect meadow("pp{each("dd", "ddt1", "S.", "?x", "vx", "dqx", "\r")}").lit == at(3, 15)
   expect meadow("pp{each("dds_", "du", "u", "dr", "r", "dp")}").lit is none
