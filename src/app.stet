@@ -68,7 +68,8 @@ pub fn App.play(edit self, move: Move) {
 }
 
 spec fn is_only_turned(before: Page, after: Page) -> Bool {
-  after.wear == before.wear
+  after.parchment == before.parchment
+    and after.wear == before.wear
     and after.scrapes_left == before.scrapes_left
     and after.beasts == before.beasts
     and after.pilgrim == before.pilgrim
@@ -205,7 +206,16 @@ spec fn is_one_turn_on(past: [Page], page: Page, new_past: [Page], new_page: Pag
   (new_past == past and is_only_turned(page, new_page))
     or (new_past.size == past.size + 1
       and new_past[..past.size] == past
-      and is_only_turned(page, new_past[past.size]))
+      and is_put_back(page, new_page, new_past[past.size]))
+}
+
+// Undo puts everything exactly as it was before the turn, except that she faces a cell she scraped.
+spec fn is_put_back(before: Page, after: Page, undone: Page) -> Bool {
+  if after.scrapes_left == before.scrapes_left { return undone == before }
+
+  is_only_turned(before, undone)
+    and undone.pilgrim.next(undone.facing) is some(spot)
+    and after.wear.at(spot) > before.wear.at(spot)
 }
 
 fn App.answer(edit self) {
