@@ -19,7 +19,8 @@
    than its route costs.
 6. The traces never lie, on the surface, against the light or in the margin, and they show all the
    ground that the page's route needs.
-7. Taking a move back puts everything exactly as it was.
+7. Taking a move back puts everything exactly as it was, except that she faces the cell after a
+   scrape that p played.
 8. An exposed river flows, and an exposed beast wakes, in the turn that exposes it.
 9. Every river on a page has an end. None meets another head on, or runs in a ring.
 10. Turning a page goes on in the same book.
@@ -90,7 +91,8 @@
   news, and the count of p's begins again.
 - With a way, the second p lights the next cell to scrape and names the ground to scrape it down to,
   or lights the shrine if there's none. Each further p plays one turn, with only the usual news, and
-  lights what's next. One u takes that turn back, and leaves her facing the cell if it was a scrape.
+  lights what's next. One u takes that turn back. After a step or a wait she then faces as she did
+  before that p, and after a scrape she faces the cell.
 - If the second p lights a cell beside her, and facing it and scraping down to the named map with x
   would get her caught, its news has a second line: `Doing it all right now would get her caught.
   Another p shows how.` No further p repeats it.

@@ -122,8 +122,9 @@ Hints:
   start. With one fewer it finds none. That needn't be the fewest moves that would do. It's only
   tested that p takes back that many, and that it always finds a way at the start.
 - A hint's answer or light leaves the page and the undo history alone. Its taking back brings back
-  an earlier page exactly. A turn that it plays is at most one move to take back, though undoing it
-  may leave her facing another way.
+  an earlier page exactly. A turn that it plays is at most one move to take back. Undoing that
+  brings back the page exactly as it was before the p, except that after a scrape she faces the
+  scraped cell.
 - p never changes the view, and does nothing on a page that's won.
 
 **Checked each time a page is made,** and the page is thrown away if it fails:

@@ -252,9 +252,14 @@ fn App.play_turn(edit self, way: [Move]) {
   claim is_one_turn_on(old @past, old @page, @past, @page)
 
   last = way.find_where(move => move is not :turn(_)) else panic("a way ends with a step")
+  (before, moves_before) = (@page, @past.size)
   for turn in way[..last] { @play(turn) }
 
   @play(way[last])
+
+  // Undo takes the turning back too, unless it was to face a cell that she scraped.
+  if way[last] is not :scrape { @past[moves_before] = before }
+
   if @page.outcome is :walking {
     rest = copy way[last + 1..]
     (@lit, @next_hint) = (hints.next_goal(@page, rest).spot, :play_turn(rest))
