@@ -597,3 +597,19 @@ test "the light warns of a single layer too, but not once she has dodged" {
   expect news_of(typed(dodged, "3x")) == "She uncovers the Giants' orchard. That's the last layer."
   expect news_of(meadow(each("pp", "ddspp"))) == "Scrape the lit cell down to the Kings' door."
 }
+
+const springs = "She uncovers the Kings' meadow. A lion springs onto it!"
+
+test "a beast that was already awake springs onto a scraped cell, and doesn't wake" {
+  (seed, keys) = each((u32(29), "ddddwdD_"), (u32(1245), "..dsd_"))
+  expect news_of(typed(App.open(seed, 4), keys)) == springs
+
+  stopped = typed(App.open(692, 4), "ddd_dsssd3x")
+  expect news_of(stopped) == springs and stopped.page.scrapes_left == 16
+}
+
+test "a sleeper that she uncovers wakes" {
+  app = typed(App.open(41, 7), each("A_", "A2x"))
+  expect news_of(app) == "She uncovers the Kings' orchard. A lion wakes!"
+  expect app.page.scrapes_left == 16
+}
