@@ -169,3 +169,19 @@ test "a light warns exactly when scraping straight down to its map gets her caug
     }
   }
 }
+
+test "a scrape that p plays has the same news as Space" (seed: u32) {
+  var app = App.new(0, 1, Puzzle { page: sketch.lair(seed), solution: [] })
+  if hints.verdict(app.puzzle, app.page) is not :way(_) { return }
+
+  while app.page.outcome == :walking {
+    scrapes_before = app.page.scrapes_left
+    app.hint()
+    if app.page.scrapes_left == scrapes_before { continue }
+
+    var by_hand = copy app
+    by_hand.undo()
+    by_hand.play(:scrape)
+    expect app.page == by_hand.page and app.news == by_hand.news
+  }
+}

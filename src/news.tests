@@ -75,3 +75,32 @@ test "the news hints at a scrape exactly where one could help" (seed: u32) {
     }
   }
 }
+
+const beast_names: List<Text> = ["hound", "lion", "bear", "wyrm"]
+
+// She waits first from some cells, so that the beasts that are awake are ready to spring.
+test "a beast wakes exactly when a scrape uncovers it, and any other on that cell sprang" (
+  seed: u32,
+) {
+  set_time_limit(120s)  // Each case scrapes from every cell.
+  first = jumble(seed)
+  for i, start in grid.all_spots {
+    if first.ground(start)?.bears_pilgrim() != true or first.has_awake_beast(start) { continue }
+
+    placed = Page.new(first.parchment, first.wear, first.beasts, start, 9)
+    before = after(placed, ["N", "zE", "zS", "zW", "E", "zN"][i % 6])
+    (page, text) = (after(before, "x"), news_of(before, :scrape))
+    if page.wear == before.wear or page.outcome != :walking {
+      expect not text.contains("wakes") and not text.contains("springs")
+      continue
+    }
+
+    spot = before.ahead() else panic("she scraped a cell")
+    depth = page.wear.at(spot)
+    was_there = before.beasts.any(beast => beast.spot == spot and Int(beast.age) == depth)
+    is_there = page.beasts.any(beast => beast.spot == spot and Int(beast.age) == depth)
+    expect text.contains(" A {beast_names[depth]} wakes!") == was_there
+    expect text.contains(" A {beast_names[depth]} springs onto it!") == (is_there and not was_there)
+    expect text.count("!") == if is_there { 1 } else { 0 }
+  }
+}
