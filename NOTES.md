@@ -36,6 +36,8 @@
 19. One u puts back all that an x changed on the page.
 20. If the second p lights a cell beside her and gives no warning, scraping straight down to its map
     never gets her caught. If it warns, that does.
+21. The news says that a beast wakes exactly when that scrape uncovered a sleeper and the page is
+    still in play.
 
 ## Other rules that a player would notice
 - Her goal is the shrine, which all four maps draw in one place.
@@ -57,6 +59,8 @@
   it stays crouched.
 - A beast keeps to meadows, orchards and roads. She can't walk into one that's awake, or scrape
   the cell under it. Being caught loses the page.
+- If a beast that was already awake lands on a cell in the turn that she scrapes it, the news says
+  so, as in `A lion springs onto it!`
 - Ink always shows through one layer, and only heavy ink shows through more. A sleeping beast shows
   wherever its ground does.
 - A page begins with some patches already worn, and never with a hole.

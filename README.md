@@ -152,8 +152,10 @@ has to win, with each move leaving her on ground that could be read when p was p
   as cheap as can be. On small random pages, its answers are compared with playing in every way.
 - Which refusal x gives, that its news is its last layer's, and that it puts out a lit cell unless
   it's refused. On random pages, x is compared with counting presses of Space.
-- The news, the help, and that each key makes its own move and no other. test/run.stet plays a
-  whole book in the built program, and times a hint and an x after 5,000 moves.
+- That the news says a beast wakes exactly when a scrape uncovered a sleeper and the page is still
+  in play. On random pages, it's compared with where the beasts were.
+- The rest of the news, the help, and that each key makes its own move and no other. test/run.stet
+  plays a whole book in the built program, and times a hint and an x after 5,000 moves.
 
 ## Where things are
 

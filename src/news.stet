@@ -3,6 +3,7 @@ import ./delve
 import ./grid { Spot }
 import ./hints { Goal }
 import ./page { Page, Refusal, Report }
+import ./traces
 
 pub fn after_move(before: Page, report: Report, page: Page) -> Text {
   if page.outcome is not :walking { return of_outcome(page) }
@@ -69,7 +70,12 @@ fn scrape_text(before: Page, page: Page) -> Text {
   spot = before.ahead() else panic("she scraped a cell")
   age = page.age_at(spot) else panic("the page isn't torn")
   var text = "She uncovers the {age.title}' {page.parchment.terrain(age, spot).noun()}."
-  if page.has_awake_beast(spot) { text.add(" A {age.beast} wakes!") }
+  if traces.sleeper(before, age, spot) is not none {
+    text.add(" A {age.beast} wakes!")
+  } else if page.has_awake_beast(spot) {
+    text.add(" A {age.beast} springs onto it!")
+  }
+
   if page.pilgrim != before.pilgrim { text.add(" The river flows again, and takes her with it.") }
   if age is :giants { text.add(" That's the last layer.") }
   text
