@@ -295,6 +295,16 @@ test "the help names t, each age's beast and the decoy doors" {
   }
 }
 
+test "doors of two ages can show one number, and the help says that twins share both" {
+  text = screen_after(App.open(1, 3), "")
+  expect cell_on(text, 24, 1) == "∩1" and cell_on(text, 22, 15) == "∩1"
+
+  help = screen_after(App.open(1, 3), "?").lines().map(line => "{line.trim()}")
+  expect help[8] == "Doors      lead to the twin with the same number and age, if both are exposed."
+  expect help[9] == "Some are decoys, which never open because their twin is gone."
+  expect help[22].contains("watch the route") and help[23] == "Any key goes back to the page."
+}
+
 test "no keys break the game" (seed: u32, number: PageNumber, choices: List<u8>) {
   set_time_limit(120s)  // Each case makes a page, and runs the view for every key.
   keys = "wasdWASD x.urp0123t\t\rv?q".char_list()
