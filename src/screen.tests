@@ -274,3 +274,30 @@ test "a hint lights one cell and keeps its characters, in every view but the rep
   dark.watch_route()
   expect drawn(app) == drawn(dark)
 }
+
+// What a player can see of an exposed door, for each word that the help might use.
+fn door_feature(sheet: Sheet, marked: Sheet, spot: Spot, word: Str) -> Text {
+  match word {
+    "number" => halves(sheet, spot).1.text
+    "age" => halves(marked, spot).1.text
+    else => panic("she can't see a door's {word}")
+  }
+}
+
+test "exposed doors lead to each other exactly when the help says that they do" (seed: u32) {
+  rule = help.cut_text("twin with the same ").1 else panic("the help doesn't explain doors")
+  words = rule.cut(',').0.split_text(" and ")
+
+  var app = sitting_at(jumble(seed))
+  sheet = drawn(app)
+  app.study(:ages)
+  marked = drawn(app)
+
+  doors = grid.all_spots.filter(spot => halves(sheet, spot).0.text == "∩")
+  looks = doors.map(spot => words.map(word => door_feature(sheet, marked, spot, word)))
+  for i, one in doors {
+    for j, other in doors[..i] {
+      expect (looks[i] == looks[j]) == (app.page.door_exit(one) == other)
+    }
+  }
+}
