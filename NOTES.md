@@ -51,9 +51,9 @@
 - A river turns her to face the way that it carried her. At a bend, that's the way it last went.
 - A door takes her to its twin when she steps on it, if both ends are exposed on the same map.
   Otherwise it's ordinary ground.
-- Within a map, only twins share a number. A door whose twin has been drawn over or scraped away
-  stays as a decoy, and never opens. The help warns of these, and the news says so when she steps
-  on one.
+- Each map numbers its own doors, so twins are the doors with the same number and age, as the help
+  says. A door whose twin has been drawn over or scraped away stays as a decoy, and never opens. The
+  help warns of these, and the news says so when she steps on one.
 - A beast crouches for one turn and springs in the next, so one that has just woken gives her a
   move. It only steps closer to her, the longer way first, and east or west in a tie. If it can't,
   it stays crouched.

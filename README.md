@@ -139,8 +139,9 @@ has to win, with each move leaving her on ground that could be read when p was p
 **Only tested:**
 - What's drawn. The tests read the marks of every cell off the screen in all five views, with the
   surface's colors and the margin, and compare them with the parchment. They do so on random pages
-  and on each page of one book. Another test shows that only twin doors share a number. One page's
-  age marks are also read from the program's output, with no color, 256 colors and full color.
+  and on each page of one book. Others show that only twin doors share both a number and an age, as
+  the help says. One page's age marks are also read from the program's output, with no color, 256
+  colors and full color.
 - That all of the route's ground shows from the start, that all four maps have the shrine in one
   place, and that a good page is found quickly.
 - When q asks, and that the options printed on quitting are read back as that seed and page.

@@ -28,7 +28,7 @@ const help = """
   Traces     always show through one layer. Deeper ink may be too faint, but
              there's always a route whose ground you can see.
   Rivers     carry her for as far as they're exposed, and never upstream.
-  Doors      lead to the twin with the same number, if both are exposed.
+  Doors      lead to the twin with the same number and age, if both are exposed.
              Some are decoys, which never open because their twin is gone.
   Beasts     sleep (lz) while they're covered. Awake (L), they crouch (L!) for
              a turn and then spring one cell towards her, but only onto
