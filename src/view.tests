@@ -623,3 +623,18 @@ test "a sleeper that she uncovers wakes" {
   expect news_of(app) == "She uncovers the Kings' orchard. A lion wakes!"
   expect app.page.scrapes_left == 16
 }
+
+// Terminals send Backspace as one of these.
+const delete_byte = "\x7f"
+const ctrl_h = "\x08"
+
+test "Backspace takes a move back, however it's sent, and a plain h still walks west" {
+  undone = meadow("d{each(delete_byte, ctrl_h)}")
+  expect news_of(undone) == "She takes a move back." and undone.page.pilgrim == at(1, 13)
+  expect meadow("dh") == meadow("da") and meadow("dh").page.facing == :west
+}
+
+test "in the help, in the replay and at the question, Backspace only goes back" {
+  app = meadow("d{each("?", "v", "q")}{each(delete_byte, ctrl_h)}")
+  expect app == meadow("d") and app.page.pilgrim == at(2, 13)
+}
