@@ -638,3 +638,16 @@ test "in the help, in the replay and at the question, Backspace only goes back" 
   app = meadow("d{each("?", "v", "q")}{each(delete_byte, ctrl_h)}")
   expect app == meadow("d") and app.page.pilgrim == at(2, 13)
 }
+
+// The keys are the ones that the view listens for, so a new mode is covered too.
+test "wherever any keys lead, both kinds of Backspace do the same" (choices: List<u8>) {
+  set_time_limit(120s)  // Each case runs the view three times for every key.
+  var app = lakeside(), session = ui.Session.new((80, 24))
+  _ = render(edit session, edit app)
+  keys = session.active_events()
+  for choice in choices.first_items(12) {
+    session.send_event(keys[choice % keys.size])
+    _ = render(edit session, edit app)
+    expect typed(app, ctrl_h) == typed(app, delete_byte)
+  }
+}
