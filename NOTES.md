@@ -68,6 +68,8 @@
   to one on the last. With none left she can still walk.
 - Undo has no limit within a page, and also takes back a loss, a win or a restart. Neither it nor
   watching the route costs anything.
+- Ctrl-H (byte 8) does everywhere just what Backspace (byte 127) does, since some terminals send it
+  for that key.
 - t marks the ages. Each cell keeps its first character, and its second is k, m or g where the
   Kings', Monks' or Giants' map is exposed, and a blank where the Surveyors' is. The pilgrim, awake
   beasts and holes are drawn as usual. A caption explains the letters, and names the age that she

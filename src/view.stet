@@ -43,10 +43,10 @@ fn show_game(edit app: App) {
   }
 }
 
-// Keys with Ctrl are left alone, so that Ctrl-C and Ctrl-Z still work.
+// Keys with Ctrl are left alone, so that Ctrl-C and Ctrl-Z still work. But Ctrl-H is Backspace.
 fn resume_at_any_key(edit app: App) {
   ui.intercept_keys(event => {
-    is_taken = event is :key(_, mods) and not mods.has_ctrl
+    is_taken = event is :key(:char('h'), :ctrl) or (event is :key(_, mods) and not mods.has_ctrl)
     if is_taken { app.resume() }
     is_taken
   })
@@ -78,7 +78,7 @@ fn handle_keys(edit app: App) {
   if ui.is_pressed(:char(' ')) { app.play(:scrape) }
   if ui.is_pressed(:char('x')) { app.delve() }
   if ui.is_pressed(:char('.')) { app.play(:wait) }
-  if ui.is_pressed(:char('u')) or ui.is_pressed(:backspace) { app.undo() }
+  if ui.is_pressed(:char('u')) or is_backspace_pressed() { app.undo() }
   if ui.is_pressed(:char('r')) { app.restart() }
   if ui.is_pressed(:char('p')) { app.hint() }
 
@@ -99,4 +99,9 @@ fn handle_keys(edit app: App) {
 
 fn is_any_pressed(letters: Str) -> Bool {
   letters.char_list().any(letter => ui.is_pressed(:char(letter)))
+}
+
+// Some terminals send Backspace as Ctrl-H.
+fn is_backspace_pressed() -> Bool {
+  ui.is_pressed(:backspace) or ui.is_pressed(:char('h'), mods: :ctrl)
 }
