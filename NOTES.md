@@ -1,11 +1,7 @@
 # Notes
 
 ## Open questions about the spec
-- What should x do when a layer on the way down interrupts her? That layer may wake a beast on the
-  cell or let one onto it, or free a river that carries her off, or a beast may catch her in its
-  turn. The ticket's refusals don't cover these, and going on would scrape under a beast or at
-  another cell, perhaps through it. So x stops there, and she pays only for the layers that came
-  off.
+None.
 
 ## Rules that must always hold
 1. A scrape takes exactly one layer off the one cell ahead of her, and costs exactly one of the
@@ -38,6 +34,9 @@
     never gets her caught. If it warns, that does.
 21. The news says that a beast wakes exactly when that scrape uncovered a sleeper and the page is
     still in play.
+22. x stops short exactly when a layer on the way down wakes a beast on the cell or lets one onto
+    it, frees a river that carries her away from it, or gets her caught. She pays only for the
+    layers that came off, and the news is that of the last of them.
 
 ## Other rules that a player would notice
 - Her goal is the shrine, which all four maps draw in one place.
@@ -79,7 +78,7 @@
   Kings' map, and t replaces a study.
 - While an older map is held to the light, x scrapes the cell ahead down to it, even to ground
   that's impassable or too faint to read. Each layer is an ordinary scrape, with its own cost and
-  turn. The news is that of the last layer that came off, and the map stays up.
+  turn. The map stays up.
 - On a page that's over, x does what Space does. Otherwise it's refused for the first of these: no
   older map is held to the light, Space would be refused, that map is already exposed there or gone,
   or she has too few scrapes to reach it.

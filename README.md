@@ -40,7 +40,8 @@ turn, so the beasts move meanwhile. The map stays up, and one u takes back the w
 x is refused, at no cost, if no older map is held up, if Space would be refused, if that map is
 already exposed there or gone, or if she has too few scrapes to reach it. It stops short if a beast
 wakes on the cell, springs onto it or catches her, or if a river carries her away from it. She then
-pays only for the layers that came off. For hints, an x is one move, and counts as a scrape.
+pays only for the layers that came off, and the news is the last one's. For hints, an x is one move,
+and counts as a scrape.
 
 ## Hints
 
