@@ -56,6 +56,10 @@ None.
 - A beast crouches for one turn and springs in the next, so one that has just woken gives her a
   move. It only steps closer to her, the longer way first, and east or west in a tie. If it can't,
   it stays crouched.
+- The beasts move one at a time, in an order that's fixed when the page is made. The route's own go
+  first, from her start to the shrine, and then the ones that began asleep beside it, in an order
+  that's drawn from the seed. Each finds the earlier ones where they've landed, and the later ones
+  where they still are. Once one has caught her, the rest don't move.
 - A beast keeps to meadows, orchards and roads. She can't walk into one that's awake, or scrape
   the cell under it. Being caught loses the page.
 - If a beast that was already awake lands on a cell in the turn that she scrapes it, the news says
