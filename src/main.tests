@@ -4,7 +4,7 @@ import system { FakeEnv, FakeLog, FakeStdin, FakeStdout }
 import unix { FakeTerminal }
 import extra/tui
 import ./book
-import ./sketch { cell_on, lions_meadow_route }
+import ./testing/game { as_sent, cell_on, to_the_shrine }
 
 with Env = FakeEnv.new(),
   Log = FakeLog.new(),
@@ -34,7 +34,7 @@ fn last_words() -> Text {
 // Runs main on page 4 of the book with seed 21, and returns its exit code.
 fn play(keys: Str) -> u8 {
   Env.arguments = ["--seed", "21", "--page", "4"]
-  Stdin.after(1s, keys)
+  Stdin.after(1s, as_sent(keys))
   main()
 }
 
@@ -105,7 +105,7 @@ test "a lit cell stands out on a terminal with no colors" {
     ("ppdd", "/∩"),
     ("ppddt", "/ "),
     ("ppddt1", "∩2"),
-    ("ppdds ", ""),
+    ("ppdds_", ""),
     ("ptp", "/ "),
     ("pdp", ""),
   )
@@ -163,7 +163,7 @@ test "on a terminal that has shrunk, q quits at once and says how to come back" 
 test "it names the next page while this one is won, and once it's turned" {
   run_as_written()
   (keys, number) = each(("q", 5), ("\rq", 5), ("uqy", 4), ("rqy", 4))
-  expect play("{lions_meadow_route}{keys}") == 0
+  expect play("{to_the_shrine}{keys}") == 0
   expect last_words() == "To come back: --seed 21 --page {number}\n"
 }
 

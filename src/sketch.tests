@@ -199,12 +199,3 @@ pub fn after(take page: Page, moves: Str) -> Page {
   for letter in moves.chars { _ = page.play(move_for(letter)) }
   page
 }
-
-// Returns this cell's two characters, from the text of a screen of 80 by 24.
-pub fn cell_on(screen: Str, x: Int, y: Int) -> Text {
-  row = screen.lines()[2 + y].char_list()
-  "{row[1 + 2 * x]}{row[2 + 2 * x]}"
-}
-
-// These keys win page 4 of the book with seed 21.
-pub const lions_meadow_route = "ddsS sdsssS   sD dD dD dD ddddddddddwwdwwwD  dD  dD  ddw"

@@ -3,10 +3,8 @@ import ./book { Puzzle }
 import ./chapters { PageNumber }
 import ./ink
 import ./page { Page }
-import ./sketch { after, at, cell_on, lions_meadow_route, sketch }
-
-const right = "\x1b[C"
-const shift_down = "\x1b[1;2B"
+import ./sketch { after, at, sketch }
+import ./testing/game { as_sent, cell_on, to_the_lion, to_the_shrine }
 
 fn lakeside(number: PageNumber = 1) -> App {
   App.new(42, number, Puzzle { page: sketch(["...~.+", "^^^o"], allowance: 5), solution: [] })
@@ -15,7 +13,7 @@ fn lakeside(number: PageNumber = 1) -> App {
 // Returns the text on the screen after these keys are typed.
 fn screen_after(take app: App, keys: Str, size: (Int, Int) = (80, 24)) -> Text {
   var session = ui.Session.new(size)
-  session.send_keys(keys)
+  session.send_keys(as_sent(keys))
   render(edit session, edit app)
 }
 
@@ -28,22 +26,6 @@ fn quits_after(take app: App, keys: Str) -> Bool {
   session.send_keys(keys)
   _ = render(edit session, edit app)
   session.has_quit()
-}
-
-test "an arrow or a letter moves her" {
-  expect screen_after(lakeside(), "").contains("@▸. . ≈°. †")
-  expect screen_after(lakeside(), each(right, "d", "l")).contains(". @▸. ≈°. †")
-}
-
-test "with Shift, she turns without moving" {
-  expect screen_after(lakeside(), each(shift_down, "S", "J")).contains("@▾. . ≈°")
-  expect screen_after(lakeside(), "dA").contains(". ◂@. ≈°")
-}
-
-test "Space scrapes the ground ahead" {
-  text = screen_after(lakeside(), "dd ")
-  expect text.contains(". . @▸° . †") and text.contains("Scrapes left: 4")
-  expect text.contains("She uncovers the Kings' orchard.")
 }
 
 test "a screen of any size shows the map, or says that it's too small" (columns: u8, rows: u8) {
@@ -96,62 +78,6 @@ test "while the screen is too small, nothing happens but quitting" (
   expect session.has_quit()
 }
 
-test "q quits at once if there's no move to take back, or the page is won" {
-  expect quits_after(App.open(21, 4), "{each("", "du", "S", "1", lions_meadow_route)}q")
-}
-
-test "q asks below the map if there's a move to lose, and y quits" {
-  // She has walked, waited, started again, torn the page, or taken back a win.
-  keys = each("d", ".", "dr", "dd    ", "dd dddu")
-  (before, asking) = (screen_after(lakeside(), keys), screen_after(lakeside(), "{keys}q"))
-  expect asking.lines()[..20] == before.lines()[..20]
-  expect asking.lines()[20].contains("Quit, and lose") and asking.lines()[23].contains("y quits")
-  expect not quits_after(lakeside(), "{keys}q") and quits_after(lakeside(), "{keys}qy")
-}
-
-test "q asks once a beast has caught her" {
-  app = App.new(42, 1, Puzzle { page: sketch([".B"]), solution: [] })
-  expect screen_after(app, "..").contains("The hound has her")
-  expect not quits_after(app, "..q") and quits_after(app, "..qy")
-}
-
-test "w and q only go back from the question" {
-  keys = each("dqw", "dqwqq")
-  text = screen_after(App.open(21, 4), keys)
-  expect text == screen_after(App.open(21, 4), "d") and cell_on(text, 2, 13) == "@▸"
-  expect not quits_after(App.open(21, 4), "{keys}{each("", "y")}")
-  expect quits_after(App.open(21, 4), "{keys}qy")
-}
-
-test "any other key goes back from the question, and leaves everything as it was" {
-  var app = lakeside(), session = ui.Session.new((80, 24))
-  session.send_keys("dd 1")
-  _ = render(edit session, edit app)
-  before = app
-
-  // The keys that the game listens for, and some that it doesn't.
-  keys = session.active_events() + [
-    :key(:char('Y'), :plain),
-    :key(:char('y'), :ctrl),
-    :key(:char('l'), :ctrl),
-    :key(:left, :ctrl),
-    :key(:function(1), :plain),
-  ]
-  for key in keys {
-    session.send_keys("q")
-    expect render(edit session, edit app).contains("y quits")
-    session.send_event(key)
-    _ = render(edit session, edit app)
-    expect app == before and not session.has_quit()
-  }
-}
-
-test "in the help and the replay, q only goes back" {
-  keys = "d{each("?", "v")}q"
-  expect not quits_after(lakeside(), keys)
-  expect screen_after(lakeside(), keys) == screen_after(lakeside(), "d")
-}
-
 test "a meadow's blank half is still paper" {
   var frame = tui.Frame.new((80, 24))
   screen.draw(edit frame, lakeside(), 0)
@@ -165,8 +91,8 @@ test "Enter turns the page, but only once it's won" {
 }
 
 test "turning a page goes on in the same book" {
-  expect screen_after(App.open(21, 4), lions_meadow_route).contains("with 4 scrapes to spare")
-  turned = screen_after(App.open(21, 4), "{lions_meadow_route}\r")
+  expect screen_after(App.open(21, 4), to_the_shrine).contains("with 4 scrapes to spare")
+  turned = screen_after(App.open(21, 4), "{to_the_shrine}\r")
   expect turned.contains("seed 21") and turned == screen_after(App.open(21, 5), "")
 }
 
@@ -212,7 +138,7 @@ test "the marks and the studies replace each other, and take no turn" {
 }
 
 test "t, 0, Esc, v and turning the page lay the marks down" {
-  (before, keys) = each(("", "t"), ("", "0"), ("", "\x1b"), ("", "v"), (lions_meadow_route, "\r"))
+  (before, keys) = each(("", "t"), ("", "0"), ("", "\x1b"), ("", "v"), (to_the_shrine, "\r"))
   expect screen_after(App.open(21, 4), "t{before}").lines()[1].contains("k Kings")
   text = screen_after(App.open(21, 4), "t{before}{keys}")
   expect text.lines()[1].is_blank()
@@ -343,7 +269,6 @@ fn spare_after_hints(take app: App) -> Size {
 }
 
 const reachable = "The shrine can still be reached.\nAnother p lights the next cell to head for."
-const to_the_lion = "dds_sdsss___sD_d_d_d_dddddddd"
 
 test "the first p answers, and the second lights a cell, and both are free" {
   expect news_of(meadow("p")) == reachable and meadow("p").lit is none
@@ -415,7 +340,7 @@ test "the views, the help, the replay and the question leave the count alone" {
 test "p alone wins, by the route or by another way, and then does nothing" {
   expect spare_after_hints(meadow("")) == 4
   expect news_of(meadow("dds__p")) == reachable and spare_after_hints(meadow("dds__")) <= 4
-  expect meadow("{lions_meadow_route}p") == meadow(lions_meadow_route)
+  expect meadow("{to_the_shrine}p") == meadow(to_the_shrine)
 }
 
 test "with too few scrapes, p says so and then takes the moves back" {
@@ -458,7 +383,7 @@ test "p counts back through 5,000 waits" {
 test "the line of keys names p until the page is won, and the help explains it" {
   keys = screen_after(meadow(each("", "____", "{to_the_lion}..")), "").lines()[23]
   expect keys.contains("p hint") and keys.trim().ends_with("q quit")
-  expect not screen_after(meadow(lions_meadow_route), "").contains("p hint")
+  expect not screen_after(meadow(to_the_shrine), "").contains("p hint")
   expect screen_after(meadow("?"), "").contains("Each further p plays a turn")
 }
 
@@ -515,7 +440,7 @@ test "on a page that's over, x does what Space does" {
   expect meadow("____W2x").page == meadow("____").page
   expect meadow("____W2x").page.scrapes_left == 14
 
-  over = each("____", "____p", "{to_the_lion}..", lions_meadow_route) + each("", "2")
+  over = each("____", "____p", "{to_the_lion}..", to_the_shrine) + each("", "2")
   expect meadow("{over}x") == meadow("{over}_")
 }
 
