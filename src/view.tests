@@ -4,7 +4,7 @@ import ./chapters { PageNumber }
 import ./ink
 import ./page { Page }
 import ./sketch { after, at, sketch }
-import ./testing/game { as_sent, cell_on, to_the_lion, to_the_shrine }
+import ./testing/game { as_sent, cell_on, no_move, to_the_lion, to_the_shrine }
 
 fn lakeside(number: PageNumber = 1) -> App {
   App.new(42, number, Puzzle { page: sketch(["...~.+", "^^^o"], allowance: 5), solution: [] })
@@ -178,14 +178,6 @@ test "the margin lists the layers ahead, and warns of the last one" {
   expect screen_after(lakeside(), "dd   ").contains("A scrape would tear it")
 }
 
-test "u mends a hole, and r starts the page again" {
-  expect screen_after(lakeside(), "dd    ").contains("a hole in the page")
-  expect screen_after(lakeside(), "dd    u").contains("Scrapes left: 2")
-  expect screen_after(lakeside(), "dd    r") == screen_after(lakeside(), "")
-  expect screen_after(lakeside(), "dd  ru").contains("Scrapes left: 3")
-  expect screen_after(lakeside(), "u").contains("no move to take back")
-}
-
 test "v plays the route to the shrine, and leaves the player's page as it was" {
   var app = App.open(5, each(1, 7)), session = ui.Session.new((80, 24))
   session.send_keys(" ")
@@ -203,32 +195,6 @@ test "v plays the route to the shrine, and leaves the player's page as it was" {
   session.send_keys("\r")
   _ = render(edit session, edit app)
   expect app.shown_page() == mine and app.mode == :playing
-}
-
-test "? shows the whole help, and the key that closes it does nothing else" {
-  text = screen_after(lakeside(), "?")
-  expect text.lines()[2].trim().ends_with("the Monks'")
-    and text.lines()[22].contains("watch the route")
-    and text.lines()[23].trim() == "Any key goes back to the page."
-  expect screen_after(lakeside(), "?{each(" ", "d", "q")}") == screen_after(lakeside(), "")
-}
-
-test "the help names t, each age's beast and the decoy doors" {
-  text = screen_after(lakeside(), "?")
-  expect text.contains("t   mark the ages") and text.contains("decoys, which never open")
-  for age in Age.all {
-    expect text.contains("{age.title}' {age.beast} {age.beast.first_bytes(1).upper_ascii()}")
-  }
-}
-
-test "doors of two ages can show one number, and the help says that twins share both" {
-  text = screen_after(App.open(1, 3), "")
-  expect cell_on(text, 24, 1) == "∩1" and cell_on(text, 22, 15) == "∩1"
-
-  help = screen_after(App.open(1, 3), "?").lines().map(line => "{line.trim()}")
-  expect help[8] == "Doors      lead to the twin with the same number and age, if both are exposed."
-  expect help[9] == "Some are decoys, which never open because their twin is gone."
-  expect help[22].contains("watch the route") and help[23] == "Any key goes back to the page."
 }
 
 test "no keys break the game" (seed: u32, number: PageNumber, choices: List<u8>) {
@@ -280,37 +246,10 @@ test "the first p answers, and the second lights a cell, and both are free" {
   expect news_of(meadow("{keys}u")) == "There's no move to take back."
 }
 
-test "each further p plays a turn as her own keys would, and one u takes it back" {
+test "each further p plays a turn as her own keys would" {
   (presses, keys) = each((3, "d"), (4, "dd"), (5, "dds"), (6, "dds_"), (7, "dds_s"))
   (hinted, own) = (meadow("p".repeat(presses)), meadow(keys))
   expect hinted.page == own.page and hinted.news == own.news and hinted.lit is not none
-  expect typed(hinted, "u") == typed(own, "u")
-
-  expect meadow("pppu").page == meadow("").page
-  expect news_of(meadow("pppuu")) == "There's no move to take back."
-}
-
-test "taking back a step that p played leaves her facing as she did before" {
-  (keys, spot, facing) = each(
-    ("S", at(1, 13), Direction.south),
-    ("dW", at(2, 13), Direction.north),
-    ("sA", at(1, 14), Direction.west),
-  )
-  undone = meadow("{keys}pppu").page
-  expect undone.pilgrim == spot and undone.facing == facing and undone == meadow(keys).page
-  expect meadow("Spppu_").page.age_at(at(1, 14)) == :kings
-}
-
-// This page's route begins with a wait, facing east.
-test "taking back a wait that p played does too" {
-  waited = typed(App.open(16, 4), "Sppp")
-  expect waited.page == typed(App.open(16, 4), ".").page
-  expect typed(waited, "u").page == typed(App.open(16, 4), "S").page
-}
-
-test "taking back a scrape that p played leaves her facing the cell" {
-  undone = meadow("ddsWpppu").page
-  expect undone.pilgrim == at(3, 14) and undone.facing == :south and undone.scrapes_left == 18
 }
 
 test "a cell stays lit until a scrape, an undo, a restart, a fresh answer or the page's end" {
@@ -326,7 +265,6 @@ test "a cell stays lit until a scrape, an undo, a restart, a fresh answer or the
 test "her own moves begin the count again, even if they're refused" {
   again = meadow("p{each("d", "S", "_", ".", "u", "r", "aa", "a_")}p")
   expect news_of(again) == reachable and again.lit is none
-  expect news_of(meadow("____pd")).contains("a hole in the page")
   expect meadow("____pdp") == meadow("____p")
 }
 
@@ -380,25 +318,12 @@ test "p counts back through 5,000 waits" {
   expect app.news.starts_with("This page can't be won from here. Take back 5001 moves.")
 }
 
-test "the line of keys names p until the page is won, and the help explains it" {
-  keys = screen_after(meadow(each("", "____", "{to_the_lion}..")), "").lines()[23]
-  expect keys.contains("p hint") and keys.trim().ends_with("q quit")
-  expect not screen_after(meadow(to_the_shrine), "").contains("p hint")
-  expect screen_after(meadow("?"), "").contains("Each further p plays a turn")
-}
-
 fn has_beast_at(app: App, x: Int, y: Int) -> Bool { app.page.has_awake_beast(at(x, y)) }
 
-const no_move = "There's no move to take back."
-
-test "x takes a scrape and a turn for each layer, and one u takes them all back" {
+test "x takes a scrape and a turn for each layer" {
   app = meadow("2x")
   expect news_of(app) == "She uncovers the Monks' meadow." and app.page.scrapes_left == 16
   expect has_beast_at(app, 18, 14) and app.view == :against_light(:monks)
-
-  undone = typed(app, "u")
-  expect undone.page == meadow("").page and undone.page.scrapes_left == 18
-  expect has_beast_at(undone, 19, 14) and news_of(typed(undone, "u")) == no_move
 }
 
 test "x stops at the last layer, and is refused once that map is exposed or gone" {
@@ -409,10 +334,6 @@ test "x stops at the last layer, and is refused once that map is exposed or gone
   app = meadow(each("3x", "3xx", "3xx1x"))
   expect app.page.scrapes_left == 15 and app.page.outcome == :walking
   expect typed(app, "u").page.scrapes_left == 18
-}
-
-test "each x is a move of its own, even on one cell" {
-  expect meadow("1x3x").page.scrapes_left == 15 and meadow("1x3xu").page.scrapes_left == 17
 }
 
 test "x is refused with no map held to the light, and wherever Space would be" {
@@ -503,12 +424,10 @@ test "x stops when a river carries her off, and doesn't tear the cell that she t
   expect app.news.ends_with("The river flows again, and takes her with it.")
 }
 
-test "the caption and the help explain x" {
+test "the caption explains x" {
   (keys, title) = each(("1", "Kings"), ("2x", "Monks"), ("3", "Giants"))
   expect screen_after(meadow(keys), "").lines()[1].trim()
     == "Against the light: the {title}' map. x scrapes down to it. 0 lays it down."
-  expect screen_after(meadow("?"), "")
-    .contains("study an older map     x   scrape down to that map")
 }
 
 const to_the_orchard = "Scrape the lit cell down to the Giants' orchard."
@@ -531,48 +450,4 @@ test "the light warns of a single layer too, but not once she has dodged" {
   expect dodged.lit == at(7, 6) and news_of(dodged) == to_the_orchard
   expect news_of(typed(dodged, "3x")) == "She uncovers the Giants' orchard. That's the last layer."
   expect news_of(meadow(each("pp", "ddspp"))) == "Scrape the lit cell down to the Kings' door."
-}
-
-const springs = "She uncovers the Kings' meadow. A lion springs onto it!"
-
-test "a beast that was already awake springs onto a scraped cell, and doesn't wake" {
-  (seed, keys) = each((u32(29), "ddddwdD_"), (u32(1245), "..dsd_"))
-  expect news_of(typed(App.open(seed, 4), keys)) == springs
-
-  stopped = typed(App.open(692, 4), "ddd_dsssd3x")
-  expect news_of(stopped) == springs and stopped.page.scrapes_left == 16
-}
-
-test "a sleeper that she uncovers wakes" {
-  app = typed(App.open(41, 7), each("A_", "A2x"))
-  expect news_of(app) == "She uncovers the Kings' orchard. A lion wakes!"
-  expect app.page.scrapes_left == 16
-}
-
-// Terminals send Backspace as one of these.
-const delete_byte = "\x7f"
-const ctrl_h = "\x08"
-
-test "Backspace takes a move back, however it's sent, and a plain h still walks west" {
-  undone = meadow("d{each(delete_byte, ctrl_h)}")
-  expect news_of(undone) == "She takes a move back." and undone.page.pilgrim == at(1, 13)
-  expect meadow("dh") == meadow("da") and meadow("dh").page.facing == :west
-}
-
-test "in the help, in the replay and at the question, Backspace only goes back" {
-  app = meadow("d{each("?", "v", "q")}{each(delete_byte, ctrl_h)}")
-  expect app == meadow("d") and app.page.pilgrim == at(2, 13)
-}
-
-// The keys are the ones that the view listens for, so a new mode is covered too.
-test "wherever any keys lead, both kinds of Backspace do the same" (choices: List<u8>) {
-  set_time_limit(120s)  // Each case runs the view three times for every key.
-  var app = lakeside(), session = ui.Session.new((80, 24))
-  _ = render(edit session, edit app)
-  keys = session.active_events()
-  for choice in choices.first_items(12) {
-    session.send_event(keys[choice % keys.size])
-    _ = render(edit session, edit app)
-    expect typed(app, ctrl_h) == typed(app, delete_byte)
-  }
 }

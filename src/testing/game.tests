@@ -40,6 +40,9 @@ pub fn sitting_at(take page: Page, number: PageNumber = 1) -> App {
 pub const to_the_shrine = "ddsS_sdsssS___sD_dD_dD_dD_ddddddddddwwdwwwD__dD__dD__ddw"
 pub const to_the_lion = "dds_sdsss___sD_d_d_d_dddddddd"
 
+// This is the news of a u when nothing so far was a move.
+pub const no_move = "There's no move to take back."
+
 // Returns these keys as a terminal sends them.
 pub fn as_sent(keys: Str) -> Text { keys.replace("_", " ") }
 
