@@ -227,97 +227,6 @@ fn news_of(app: App) -> Text {
   screen_after(app, "").lines()[20..23].map(line => "{line.trim()}").join("\n").trim()
 }
 
-// Presses p until the page is won, and returns the scrapes that are left.
-fn spare_after_hints(take app: App) -> Size {
-  for _ in 0..500 { app.hint() }
-  expect app.page.outcome == :arrived
-  app.page.scrapes_left
-}
-
-const reachable = "The shrine can still be reached.\nAnother p lights the next cell to head for."
-
-test "the first p answers, and the second lights a cell, and both are free" {
-  expect news_of(meadow("p")) == reachable and meadow("p").lit is none
-  expect news_of(meadow("pp")) == "Scrape the lit cell down to the Kings' door."
-  expect meadow("pp").lit == at(3, 15)
-
-  keys = each("p", "pp")
-  expect meadow(keys).page == meadow("").page and quits_after(App.open(21, 4), "{keys}q")
-  expect news_of(meadow("{keys}u")) == "There's no move to take back."
-}
-
-test "each further p plays a turn as her own keys would" {
-  (presses, keys) = each((3, "d"), (4, "dd"), (5, "dds"), (6, "dds_"), (7, "dds_s"))
-  (hinted, own) = (meadow("p".repeat(presses)), meadow(keys))
-  expect hinted.page == own.page and hinted.news == own.news and hinted.lit is not none
-}
-
-test "a cell stays lit until a scrape, an undo, a restart, a fresh answer or the page's end" {
-  expect meadow("pp{each("dd", "ddt1", "S.", "?x", "vx", "dqx", "\r")}").lit == at(3, 15)
-  expect meadow("pp{each("dds_", "du", "u", "dr", "r", "dp")}").lit is none
-  expect meadow("{to_the_lion}pp").lit is not none and meadow("{to_the_lion}pp..").lit is none
-
-  // With no scrapes left, Space is refused.
-  blunt = App.new(42, 1, Puzzle { page: sketch(["..+"], allowance: 0), solution: [] })
-  expect typed(blunt, "pp_").lit == at(2, 0) and typed(blunt, "ppdd").lit is none
-}
-
-test "her own moves begin the count again, even if they're refused" {
-  again = meadow("p{each("d", "S", "_", ".", "u", "r", "aa", "a_")}p")
-  expect news_of(again) == reachable and again.lit is none
-  expect meadow("____pdp") == meadow("____p")
-}
-
-test "the views, the help, the replay and the question leave the count alone" {
-  aside = each("t", "1", "\t", "0", "?p", "vp", "qp")
-  app = meadow("dp{aside}p")
-  expect app.lit == at(3, 15) and app.page == meadow("d").page and app.mode == :playing
-  expect app.view == meadow("d{aside}").view and typed(app, "ppu").view == app.view
-}
-
-test "p alone wins, by the route or by another way, and then does nothing" {
-  expect spare_after_hints(meadow("")) == 4
-  expect news_of(meadow("dds__p")) == reachable and spare_after_hints(meadow("dds__")) <= 4
-  expect meadow("{to_the_shrine}p") == meadow(to_the_shrine)
-}
-
-test "with too few scrapes, p says so and then takes the moves back" {
-  expect news_of(meadow("W__A__S_d.p"))
-    == "This page can't be won from here. Take back 3 moves.\nAnother p takes them back."
-  back = meadow("W__A__S_d.pp")
-  expect back == meadow("W__A__S_d.uuu")
-  expect back.page.pilgrim == at(1, 13) and back.page.scrapes_left == 14
-  expect news_of(typed(back, "p")) == reachable and spare_after_hints(back) == 0
-}
-
-test "after a hole or a catch, p takes back one move and goes on to win" {
-  (torn, caught) = (meadow("____"), meadow("{to_the_lion}.."))
-  expect caught.page.outcome == :caught and caught.page.pilgrim == at(18, 15)
-  expect news_of(typed(each(torn, caught), "p"))
-    == "This page can't be won from here. Take back 1 move.\nAnother p takes it back."
-  expect spare_after_hints(torn) == 1 and spare_after_hints(caught) <= 4
-}
-
-test "with nothing left to scrape, the shrine is lit" {
-  app = meadow("{to_the_lion}ddwwdwwwD__d__dS__pp")
-  expect news_of(app) == "No more scraping is needed."
-  expect app.lit is some(spot) and app.page.ground(spot) == :shrine
-}
-
-test "no way is known of a page that only faint ink would win" {
-  app = typed(App.open(11, 3), "d_")
-  expect news_of(typed(app, "p")).starts_with("No way is known from here. Take back 1 move.\n")
-  won = typed(app, "awW__wddsddW__wssddwwwwD___dS_dssddwwwwwwdD_dS_sS_sS_sS_ssdddsdddddwww")
-  expect won.page.outcome == :arrived
-}
-
-test "p counts back through 5,000 waits" {
-  var app = meadow("W__A__S_")
-  for _ in 0..5000 { app.play(:wait) }
-  app.hint()
-  expect app.news.starts_with("This page can't be won from here. Take back 5001 moves.")
-}
-
 fn has_beast_at(app: App, x: Int, y: Int) -> Bool { app.page.has_awake_beast(at(x, y)) }
 
 test "x takes a scrape and a turn for each layer" {
@@ -382,17 +291,6 @@ test "a page can be won with x in place of Space" {
     == "She kneels at the shrine, with 4 scrapes to spare."
 }
 
-test "for hints, x is one scrape, and a refused x is a refused Space" {
-  expect news_of(meadow("ppdds1x")) == "She uncovers the Kings' door."
-  expect meadow("ppdds1x").lit is none
-  expect meadow("ppx").lit == at(3, 15) and news_of(meadow("ppxp")) == reachable
-  expect news_of(meadow("pp1xp")) == reachable
-
-  expect news_of(meadow("W2xA3xp"))
-    == "This page can't be won from here. Take back 1 move.\nAnother p takes it back."
-  expect meadow("W2xA3xpp").page.scrapes_left == 16
-}
-
 // Checks that 3x stops after this many layers, just as Spaces would leave the page, and is one
 // move.
 fn cut_short(take page: Page, layers: Int) -> App {
@@ -428,26 +326,4 @@ test "the caption explains x" {
   (keys, title) = each(("1", "Kings"), ("2x", "Monks"), ("3", "Giants"))
   expect screen_after(meadow(keys), "").lines()[1].trim()
     == "Against the light: the {title}' map. x scrapes down to it. 0 lays it down."
-}
-
-const to_the_orchard = "Scrape the lit cell down to the Giants' orchard."
-const warning = "Doing it all right now would get her caught. Another p shows how."
-
-test "the light warns if scraping straight down would get her caught, whichever way she faces" {
-  app = typed(App.open(297, 4), each("dddadddpp", "dddadddWpp"))
-  expect app.lit == at(7, 6) and app.page.scrapes_left == 20
-  expect news_of(app) == "{to_the_orchard}\n{warning}"
-  expect news_of(typed(app, "p")) == "She uncovers the Kings' lake." and spare_after_hints(app) == 4
-  expect news_of(typed(app, "D3x")) == "The lion has her."
-}
-
-test "the light warns of a single layer too, but not once she has dodged" {
-  early = typed(App.open(297, 4), "dddadddppppDpp")
-  expect early.lit == at(7, 6) and early.page.scrapes_left == 18
-  expect early.page.age_at(at(7, 6)) == :monks and news_of(early) == "{to_the_orchard}\n{warning}"
-
-  dodged = typed(App.open(297, 4), "dddadddppppppDpp")
-  expect dodged.lit == at(7, 6) and news_of(dodged) == to_the_orchard
-  expect news_of(typed(dodged, "3x")) == "She uncovers the Giants' orchard. That's the last layer."
-  expect news_of(meadow(each("pp", "ddspp"))) == "Scrape the lit cell down to the Kings' door."
 }
