@@ -1,11 +1,12 @@
 // These tests read the drawn screen as a player does, and hold it against the parchment. What each
 // mark means, and which ink shows through, is written out again here and not taken from the code.
 import ./app { MapView }
-import ./book { Puzzle }
+import ./book
 import ./chapters { PageNumber }
 import ./grid { Direction }
 import ./page { Beast, Move }
-import ./sketch { jumble }
+import ./sketch { jumble, sketch }
+import ./testing/game { sitting_at }
 
 // One run for each character, by row and column.
 type Sheet = List<List<Run>>
@@ -212,8 +213,6 @@ fn check_views(take app: App, page: Page, beat: Int) {
   }
 }
 
-fn sitting_at(take page: Page) -> App { App.new(0, 1, Puzzle { page, solution: [] }) }
-
 test "the screen tells the truth about a jumbled page" (seed: u32, moves: List<Move>, beat: u8) {
   set_time_limit(120s)  // Each case draws and reads five screens.
   var app = sitting_at(jumble(seed))
@@ -252,6 +251,12 @@ test "each age has a color of its own" {
     expect papers.all(paper => papers.count(other => other == paper) == 1)
     if terrain is :meadow | :orchard | :road { expect papers == Age.all.map(age => tint(age)) }
   }
+}
+
+test "a meadow's blank half is still paper" {
+  var frame = Frame.new((80, 24))
+  draw(edit frame, sitting_at(sketch(["...~"])), 0)
+  expect frame.runs()[2].any(run => run.text == ". . " and run.style.background == tint(:surveyors))
 }
 
 test "a hint lights one cell and keeps its characters, in every view but the replay" {
