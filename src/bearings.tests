@@ -16,7 +16,7 @@ test "the shrine is as far as the cheapest way, however long that is" {
 
 test "ink that was too faint to read is no use, even once it shows" {
   page = sketch([".~+", "^#", "^="])
-  scraped = after(page, "x")
+  scraped = after(page, "_")
   expect scrapes_needed(page) is none and scrapes_needed(scraped) == 1
   expect Bearings.new(scraped, open_ground(page)).from_pilgrim(scraped) is none
 }

@@ -102,10 +102,10 @@ test "most seeds need only a few drafts, even for the last page" {
 
 // The route's river runs north here, and its outflow was drawn south, straight back into it.
 test "she comes to rest at a river's end, so two scrapes wear one cell" {
-  ridden = after(make_puzzle(28, 2).page, "eeeessxsx")
+  ridden = after(make_puzzle(28, 2).page, "ddddss_s_")
   expect ridden.pilgrim == at(7, 7) and ridden.ahead() == at(7, 6)
 
-  page = after(ridden, "xx")
+  page = after(ridden, "__")
   expect page.wear.at(at(7, 6)) == 2 and page.pilgrim == at(7, 7)
 }
 
@@ -115,7 +115,7 @@ test "wherever she enters a river, it sets her down at its end" (seed: u32, numb
   for age in Age.all {
     bare = grid.Grid.filled(page.Depth(Int(age)))
     for entry in grid.all_spots.filter(spot => parchment.terrain(age, spot) is :river(_)) {
-      ridden = after(Page.new(parchment, bare, [], entry, 0), "z")
+      ridden = after(Page.new(parchment, bare, [], entry, 0), ".")
       :river(flow) = parchment.terrain(age, ridden.pilgrim) else panic("she stays in the water")
       if ridden.pilgrim.next(flow) is some(downstream) {
         expect parchment.terrain(age, downstream) is not :river(_)

@@ -6,7 +6,7 @@ test "she can delve to any map under the cell ahead, if she has just enough scra
 }
 
 test "a delve is refused for the first reason that fits" {
-  at_edge = after(sketch([".."], allowance: 0), "N")
+  at_edge = after(sketch([".."], allowance: 0), "W")
   expect plan(at_edge, none) fails :no_map_held
   expect plan(at_edge, :kings) fails :cannot_scrape(:edge)
   expect plan(sketch([".", ".B"], "01", allowance: 0), :kings) fails :cannot_scrape(:beast_there)

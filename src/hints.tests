@@ -5,8 +5,8 @@ import ./sketch { after, at, sketch }
 fn judged(page: Page) -> Verdict { verdict(Puzzle { page, solution: [] }, page) }
 
 test "a page is lost after a hole or a catch, or with too few scrapes" {
-  expect judged(after(sketch(["..+/."], worn: "000/3"), "Sx")) == :lost
-  expect judged(after(sketch([".+/B"]), "zz")) == :lost
+  expect judged(after(sketch(["..+/."], worn: "000/3"), "S_")) == :lost
+  expect judged(after(sketch([".+/B"]), "..")) == :lost
   expect judged(sketch([".~~+", "^=="], allowance: 1)) == :lost
   expect judged(sketch([".~~+", "^=="], allowance: 2)) is :way(_)
 }
@@ -42,24 +42,24 @@ test "all along the route, whichever way she faces, the way is a cheapest one" (
   }
 }
 
-// Each letter of `turns` is one move, or r to start again.
-fn to_take_back(turns: Str) -> Size {
+// Each key is one move, or r to start again.
+fn to_take_back(keys: Str) -> Size {
   first = sketch(["..~+/..", "^^=/=="], allowance: 2)
   var page = first, past = List<Page>()
-  for letter in turns.chars {
+  for key in keys.chars {
     past.push(page)
-    page = if letter == 'r' { first } else { after(page, "{letter}") }
+    page = if key == 'r' { first } else { after(page, "{key}") }
   }
 
   moves_to_take_back(Puzzle { page: first, solution: [] }, past)
 }
 
 test "it goes back to just before the slip, however long ago that was" (before: u8, since: u8) {
-  expect to_take_back("e{"z".repeat(before)}xx{"z".repeat(since)}") == Int(since) + 1
+  expect to_take_back("d{".".repeat(before)}__{".".repeat(since)}") == Int(since) + 1
 }
 
 test "it doesn't go back past a restart, to a page that was lost or won" {
-  expect to_take_back("{each("exx", "exee")}{"z".repeat(40)}rexxzz") == 3
+  expect to_take_back("{each("d__", "d_dd")}{".".repeat(40)}rd__..") == 3
 }
 
 test "the goal is the next cell to scrape, as deep as the way needs it" {
@@ -75,8 +75,8 @@ test "the goal is the next cell to scrape, as deep as the way needs it" {
     :step(:east),
   ]
   expect next_goal(page, way) == Goal { spot: at(2, 0), age: :monks }
-  expect next_goal(after(page, "exzxe"), way[5..]) == Goal { spot: at(3, 0), age: :kings }
-  expect next_goal(after(page, "exzxex"), way[6..]) == Goal { spot: at(4, 0), age: none }
+  expect next_goal(after(page, "d_._d"), way[5..]) == Goal { spot: at(3, 0), age: :kings }
+  expect next_goal(after(page, "d_._d_"), way[6..]) == Goal { spot: at(4, 0), age: none }
 
   // She crosses the Kings' road, and only later scrapes it away.
   crossing = [Move.scrape, :step(:east), :step(:east), :turn(:west), :scrape]

@@ -16,16 +16,16 @@ test "a road bends to meet its neighbors" {
 }
 
 test "a scraped cell shows the older map, on that age's paper" {
-  page = after(sketch([".~", "^o"]), "x")
+  page = after(sketch([".~", "^o"]), "_")
   expect row(page, 0, 2) == "@▸° "
   expect surface(page, at(1, 0))[0].style.background == color(paper(:kings))
-  expect row(after(page, "xxx"), 0, 2) == "@▸><"
+  expect row(after(page, "___"), 0, 2) == "@▸><"
 }
 
 test "a beast shows when it's about to spring" {
   page = sketch(["..B"])
   expect row(page, 0, 3) == "@▸. H "
-  expect row(after(page, "z"), 0, 3) == "@▸. H!"
+  expect row(after(page, "."), 0, 3) == "@▸. H!"
 }
 
 test "a road, river, door, orchard or sleeper shows through the surface" {

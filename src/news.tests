@@ -13,20 +13,20 @@ test "a scrape names what it uncovers, and what it sets moving" {
   expect news_of(sketch([".~", "^B"]), :scrape) == "She uncovers the Kings' meadow. A lion wakes!"
   expect news_of(sketch([".~", "", "", "^="], worn: "02"), :scrape)
     == "She uncovers the Giants' road. That's the last layer."
-  expect news_of(after(sketch([".~~", "^>>"], worn: "01"), "e"), :scrape).contains("flows again")
+  expect news_of(after(sketch([".~~", "^>>"], worn: "01"), "d"), :scrape).contains("flows again")
 }
 
 test "each ending says what happened" {
   expect news_of(sketch([".+"], allowance: 1), :step(:east)).contains("1 scrape to spare")
   expect news_of(sketch([".."], worn: "03"), :scrape).contains("a hole in the page")
-  expect news_of(after(sketch([".B"]), "z"), :wait) == "The hound has her."
+  expect news_of(after(sketch([".B"]), "."), :wait) == "The hound has her."
 }
 
 test "a shut door says whether its twin can still be exposed" {
-  covered = after(sketch([".#^~", "^D^D"]), "x")
+  covered = after(sketch([".#^~", "^D^D"]), "_")
   expect news_of(covered, :step(:east)) == "This door is shut, since its twin isn't exposed."
 
-  scraped_away = after(sketch([".#^~", "^D^D"], worn: "0002"), "x")
+  scraped_away = after(sketch([".#^~", "^D^D"], worn: "0002"), "_")
   var parchment = Parchment.filled(:meadow)
   parchment.draw(:surveyors, at(1, 0), :door(at(3, 0)))
   drawn_over = Page.new(parchment, Grid.filled<Depth>(0), [], at(0, 0), 9)
@@ -68,7 +68,7 @@ test "the news hints at a scrape exactly where one could help" (seed: u32) {
       report = page.play(:step(direction))
       text = after_move(before, report, page)
       if report is :refused(:blocked(_)) {
-        expect text.contains("may not always") == (after(page, "x").outcome != :torn)
+        expect text.contains("may not always") == (after(page, "_").outcome != :torn)
       } else if report is :walked and page.ground(page.pilgrim) is some(:door(twin)) {
         expect text.contains("isn't exposed") == could_open(before, direction, twin)
       }
@@ -88,8 +88,8 @@ test "a beast wakes exactly when a scrape uncovers it, and any other on that cel
     if first.ground(start)?.bears_pilgrim() != true or first.has_awake_beast(start) { continue }
 
     placed = Page.new(first.parchment, first.wear, first.beasts, start, 9)
-    before = after(placed, ["N", "zE", "zS", "zW", "E", "zN"][i % 6])
-    (page, text) = (after(before, "x"), news_of(before, :scrape))
+    before = after(placed, ["W", ".D", ".S", ".A", "D", ".W"][i % 6])
+    (page, text) = (after(before, "_"), news_of(before, :scrape))
     if page.wear == before.wear or page.outcome != :walking {
       expect not text.contains("wakes") and not text.contains("springs")
       continue

@@ -145,7 +145,7 @@ pub fn cheapest_win(first: Page, reads_all: Bool) -> Int? {
     if page.outcome == :arrived { costs.push(first.scrapes_left - page.scrapes_left) }
     if page.outcome != :walking or not seen.add((page.wear, page.pilgrim, page.beasts)) { continue }
 
-    for turn in "n e s w z Nx Ex Sx Wx".words() {
+    for turn in "w d s a . W_ D_ S_ A_".words() {
       entered = if move_for(turn.char_list()[0]) is :step(way) {
         page.pilgrim.next(way)
       } else {
@@ -181,21 +181,22 @@ fn marks(map: Str) -> List<(Spot, Char)> {
 
 pub fn at(x: Int, y: Int) -> Spot { Spot { x, y } }
 
-table move_for(letter: Char) -> Move {
-  'n'  => :step(:north)
-  'e'  => :step(:east)
+table move_for(key: Char) -> Move {
+  'w'  => :step(:north)
+  'd'  => :step(:east)
   's'  => :step(:south)
-  'w'  => :step(:west)
-  'N'  => :turn(:north)
-  'E'  => :turn(:east)
+  'a'  => :step(:west)
+  'W'  => :turn(:north)
+  'D'  => :turn(:east)
   'S'  => :turn(:south)
-  'W'  => :turn(:west)
-  'z'  => :wait
-  'x'  => :scrape
+  'A'  => :turn(:west)
+  '.'  => :wait
+  '_'  => :scrape
   else => panic("no such move")
 }
 
-pub fn after(take page: Page, moves: Str) -> Page {
-  for letter in moves.chars { _ = page.play(move_for(letter)) }
+// Plays the game's own keys for walking, facing and waiting, with _ for Space.
+pub fn after(take page: Page, keys: Str) -> Page {
+  for key in keys.chars { _ = page.play(move_for(key)) }
   page
 }

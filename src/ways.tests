@@ -25,7 +25,7 @@ test "it dams a river to cross it" { expect cost(sketch([".v+/.v"])) == 1 }
 
 test "it doesn't use ink that's too faint, even to pass through" {
   faint = sketch([".~+", "^#", "^="])
-  expect find(faint) is none and cost(after(faint, "x")) == 1
+  expect find(faint) is none and cost(after(faint, "_")) == 1
 
   // The Giants' road makes the cell worth scraping, and the Monks' door would be a short cut.
   var parchment: Parchment = copy sketch([".~^^+", "^#", "^D^D", "^="]).parchment
@@ -39,7 +39,7 @@ test "moves aren't a way if they stop short, or stand her on faint ink" {
   page = sketch([".~+", "^#", "^="])
   moves = [Move.scrape, :scrape, :step(:east), :step(:east)]
   expect guide.wins(page, moves) and not is_way(page, moves)
-  expect is_way(after(page, "x"), moves[1..]) and not is_way(after(page, "x"), moves[1..3])
+  expect is_way(after(page, "_"), moves[1..]) and not is_way(after(page, "_"), moves[1..3])
 }
 
 test "on a small page, it finds a cheapest way whenever there is one" (seed: u32) {

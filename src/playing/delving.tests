@@ -85,7 +85,7 @@ test "x stops when it wakes a beast on the cell, so that she still has her move"
 }
 
 test "x stops when a beast springs onto the cell" {
-  game = cut_short(after(sketch([".~", "^.B"], worn: "001"), "z"), 1)
+  game = cut_short(after(sketch([".~", "^.B"], worn: "001"), "."), 1)
   expect game.page().has_awake_beast(at(1, 0))
 }
 
@@ -94,7 +94,7 @@ test "x stops when a beast catches her" {
 }
 
 test "x stops when a river carries her off, and doesn't tear the cell that she then faces" {
-  game = cut_short(after(sketch([".~~~~", "^>>>>"], worn: "01013"), "e"), 1)
+  game = cut_short(after(sketch([".~~~~", "^>>>>"], worn: "01013"), "d"), 1)
   expect game.page().pilgrim == at(3, 0) and game.page().outcome == :walking
   expect game.news().ends_with("The river flows again, and takes her with it.")
 }
