@@ -1,4 +1,5 @@
-import ./sketch
+import ./testing/model { is_faint }
+import ./testing/random_pages { jumble, lair }
 
 test "undoing retraces any play exactly" (
   seed: u32,
@@ -82,7 +83,7 @@ test "from anywhere, p takes back just what it said, and then wins on ground tha
     before = app
     app.hint()
     expect app.past.size == before.past.size + 1 and before.lit is not none
-    expect not sketch.is_faint(asked, app.page, app.page.pilgrim)
+    expect not is_faint(asked, app.page, app.page.pilgrim)
 
     // Each scrape is of the cell that was lit, and the last light is the shrine's.
     changed = grid.all_spots.filter(spot => app.page.wear.at(spot) != before.page.wear.at(spot))
@@ -113,7 +114,7 @@ fn scraped_by_hand(take app: App, age: Age) -> App {
 // jumble.
 test "a delve does what counting presses of Space would, and is one move" (seed: u32) {
   set_time_limit(120s)  // Each case delves some hundreds of times.
-  first = sketch.jumble(seed)
+  first = jumble(seed)
   for at, start in grid.all_spots {
     if first.ground(start)?.bears_pilgrim() != true or first.has_awake_beast(start) { continue }
 
@@ -158,7 +159,7 @@ test "a light warns exactly when scraping straight down to its map gets her caug
   seeds: [u32; 4],
 ) {
   for seed in seeds {
-    var app = App.new(0, 1, Puzzle { page: sketch.lair(seed), solution: [] })
+    var app = App.new(0, 1, Puzzle { page: lair(seed), solution: [] })
     if hints.verdict(app.puzzle, app.page) is not :way(_) { continue }
 
     for _ in 0..2 { app.hint() }
@@ -171,7 +172,7 @@ test "a light warns exactly when scraping straight down to its map gets her caug
 }
 
 test "a scrape that p plays has the same news as Space" (seed: u32) {
-  var app = App.new(0, 1, Puzzle { page: sketch.lair(seed), solution: [] })
+  var app = App.new(0, 1, Puzzle { page: lair(seed), solution: [] })
   if hints.verdict(app.puzzle, app.page) is not :way(_) { return }
 
   while app.page.outcome == :walking {

@@ -1,6 +1,6 @@
 import ./book
 import ./chapters { PageNumber, chapter }
-import ./sketch { after, sketch }
+import ./testing/sketch { after, sketch }
 
 fn scrapes_needed(page: Page) -> Int? {
   Bearings.new(page, open_ground(page)).from_pilgrim(page)?.scrapes

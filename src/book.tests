@@ -1,4 +1,4 @@
-import ./sketch { after, at, sketch }
+import ./testing/sketch { after, at, sketch }
 import ./traces
 
 test "a page is won by its solution, with no move refused" (seed: u32, number: PageNumber) {

@@ -1,4 +1,4 @@
-import ./sketch { after, at, sketch }
+import ./testing/sketch { after, at, sketch }
 
 test "she can delve to any map under the cell ahead, if she has just enough scrapes" {
   (worn, age, layers) = each(("00", Age.kings, 1), ("00", Age.giants, 3), ("01", Age.giants, 2))

@@ -1,4 +1,4 @@
-import ./sketch { at, sketch }
+import ./testing/sketch { at, sketch }
 
 test "it walks to each cell, turns and scrapes" {
   page = sketch(["../^~/^+", "../^#", "../^="])

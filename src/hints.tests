@@ -1,6 +1,8 @@
 import ./chapters { PageNumber }
 import ./grid { Direction }
-import ./sketch { after, at, sketch }
+import ./testing/model { cheapest_win }
+import ./testing/random_pages { nook }
+import ./testing/sketch { after, at, sketch }
 
 fn judged(page: Page) -> Verdict { verdict(Puzzle { page, solution: [] }, page) }
 
@@ -17,11 +19,11 @@ test "no way is known if it would take faint ink, or if a beast bars it" {
 }
 
 test "on a small page, the verdict agrees with playing it in every way" (seed: u32) {
-  page = sketch.nook(seed)
+  page = nook(seed)
   match judged(page) {
-    :way(_) => expect sketch.cheapest_win(page, reads_all: false) is not none
-    :lost => expect sketch.cheapest_win(page, reads_all: true) is none
-    :unknown => expect sketch.cheapest_win(page, reads_all: false) is none
+    :way(_) => expect cheapest_win(page, reads_all: false) is not none
+    :lost => expect cheapest_win(page, reads_all: true) is none
+    :unknown => expect cheapest_win(page, reads_all: false) is none
   }
 }
 

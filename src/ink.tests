@@ -1,5 +1,6 @@
 import ./book
-import ./sketch { after, at, sketch }
+import ./testing/random_pages { jumble }
+import ./testing/sketch { after, at, sketch }
 
 fn row(page: Page, y: Int, cells: Int) -> Text {
   List.filled_by(cells, x => surface(page, at(x, y)).map(run => run.text).join("")).join("")
@@ -51,7 +52,7 @@ test "the two ends of a door have the same number, and other doors don't" {
 }
 
 test "two doors share a number only if each leads to the other" (seed: u32) {
-  check_door_numbers(sketch.jumble(seed).parchment)
+  check_door_numbers(jumble(seed).parchment)
 }
 
 // On this page, the route's door was drawn over one end of the Monks' older one.

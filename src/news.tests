@@ -1,7 +1,8 @@
 import ./grid { Direction, Grid, Spot }
 import ./page { Depth, Move }
 import ./parchment { Age, Parchment }
-import ./sketch { after, at, jumble, sketch }
+import ./testing/random_pages { jumble }
+import ./testing/sketch { after, at, sketch }
 
 fn news_of(before: Page, move: Move) -> Text {
   var page = before

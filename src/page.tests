@@ -1,4 +1,4 @@
-import ./sketch { after, at, sketch }
+import ./testing/sketch { after, at, sketch }
 
 test "she walks over meadows, orchards and roads" {
   expect after(sketch([".o/^="]), "ds").pilgrim == at(1, 1)

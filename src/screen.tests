@@ -5,8 +5,9 @@ import ./book
 import ./chapters { PageNumber }
 import ./grid { Direction }
 import ./page { Beast, Move }
-import ./sketch { jumble, sketch }
 import ./testing/game { sitting_at }
+import ./testing/random_pages { jumble, scenery }
+import ./testing/sketch { sketch }
 
 // One run for each character, by row and column.
 type Sheet = List<List<Run>>
@@ -246,7 +247,7 @@ test "the margin tells the truth about any cell" {
 
 test "each age has a color of its own" {
   expect Age.all[1..].map(age => hue(tint(age))) == [:orange, :green, :purple]
-  for terrain in sketch.scenery {
+  for terrain in scenery {
     papers = Age.all.map(age => ink.terrain_style(age, terrain).background)
     expect papers.all(paper => papers.count(other => other == paper) == 1)
     if terrain is :meadow | :orchard | :road { expect papers == Age.all.map(age => tint(age)) }

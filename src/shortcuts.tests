@@ -1,4 +1,4 @@
-import ./sketch { at, sketch }
+import ./testing/sketch { at, sketch }
 
 fn cheapest_cost(maps: [Str], worn: Str = "") -> Int? {
   page = sketch(maps, worn)

@@ -1,5 +1,5 @@
 // The proof shows that the bound is never too high. These tests show that it isn't too low.
-import ./sketch { sketch }
+import ./testing/sketch { sketch }
 
 // Returns the most that the page can be shown to cost, up to 9.
 fn bound(maps: [Str], worn: Str = "") -> Int {

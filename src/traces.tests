@@ -1,4 +1,4 @@
-import ./sketch { after, at, sketch }
+import ./testing/sketch { after, at, sketch }
 
 fn readings(page: Page) -> List<Reading> { Age.all.map(age => reading(page, age, at(1, 0))) }
 

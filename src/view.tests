@@ -1,7 +1,7 @@
 // The view's two timers, and its keys as a whole. playing/ has what each key does, by subject.
 import ./chapters { PageNumber }
-import ./sketch { at, sketch }
 import ./testing/game { bare_page, book_page, sample_page }
+import ./testing/sketch { at, sketch }
 
 test "v plays the route to the shrine, and leaves the player's page as it was" {
   var game = book_page(5, each(1, 7), "_")

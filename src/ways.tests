@@ -1,5 +1,7 @@
 import ./parchment { Parchment }
-import ./sketch { after, at, sketch }
+import ./testing/model { cheapest_win }
+import ./testing/random_pages { nook }
+import ./testing/sketch { after, at, sketch }
 
 // Returns the scrapes that the way spends.
 fn cost(page: Page) -> Int? {
@@ -43,6 +45,6 @@ test "moves aren't a way if they stop short, or stand her on faint ink" {
 }
 
 test "on a small page, it finds a cheapest way whenever there is one" (seed: u32) {
-  page = sketch.nook(seed)
-  expect cost(page) == sketch.cheapest_win(page, reads_all: false)
+  page = nook(seed)
+  expect cost(page) == cheapest_win(page, reads_all: false)
 }

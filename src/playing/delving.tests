@@ -1,7 +1,7 @@
 // Scraping down to a map with x. undo.tests has taking it back.
 import /src/page { Page }
-import /src/sketch { after, at, sketch }
 import /src/testing/game { Game, bare_page, no_move, sample_page, to_the_lion, to_the_shrine }
+import /src/testing/sketch { after, at, sketch }
 
 test "x takes a scrape and a turn for each layer, and the map stays up" {
   game = sample_page("2x")

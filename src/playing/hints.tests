@@ -1,5 +1,5 @@
 // What each press of p does. undo.tests has taking its turns back.
-import /src/sketch { at, sketch }
+import /src/testing/sketch { at, sketch }
 import /src/testing/game {
   Game, bare_page, book_page, no_move, sample_page, to_the_lion, to_the_shrine,
 }

@@ -1,6 +1,6 @@
 // Walking, facing and scraping, and what the rivers, doors and beasts then do.
-import /src/sketch { at }
 import /src/testing/game { book_page, lakeside, sample_page }
+import /src/testing/sketch { at }
 
 const right = "\x1b[C"
 const shift_down = "\x1b[1;2B"

@@ -1,6 +1,6 @@
 // When q asks first, and what the answer does. main.tests has what's printed afterwards.
-import /src/sketch { sketch }
 import /src/testing/game { bare_page, lakeside, sample_page, to_the_shrine }
+import /src/testing/sketch { sketch }
 
 test "q quits at once if there's no move to take back, or the page is won" {
   expect sample_page("{each("", "du", "S", "1", "ru", "r", to_the_shrine)}q").has_quit()

@@ -1,7 +1,7 @@
 // Taking moves back, and starting the page again.
 import /src/grid { Direction }
-import /src/sketch { at }
 import /src/testing/game { book_page, game_of, lakeside, no_move, sample_page }
+import /src/testing/sketch { at }
 
 test "u mends a hole, and r starts the page again" {
   expect lakeside("dd____").shows("a hole in the page")

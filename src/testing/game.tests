@@ -6,8 +6,8 @@ import /src/app { App }
 import /src/book { Puzzle }
 import /src/chapters { PageNumber }
 import /src/page { Page }
-import /src/sketch { sketch }
 import /src/view
+import ./sketch { sketch }
 
 // A sitting, and the text that's on its screen.
 pub data Game { app: App, session: ui.Session, screen: Text = "" }
