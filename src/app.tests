@@ -1,5 +1,6 @@
+import ./testing/game { sitting_at }
 import ./testing/model { is_faint }
-import ./testing/random_pages { jumble, lair }
+import ./testing/random_pages { jumble, lair, stood_on }
 
 test "undoing retraces any play exactly" (
   seed: u32,
@@ -46,10 +47,16 @@ fn strayed(seed: u32, number: PageNumber, lead: u8, strays: [Stray]) -> App {
   app
 }
 
+// Presses p as if for the first time. Facing as she already does begins the count again, and
+// changes nothing on the page.
+fn App.first_hint(edit self) {
+  @play(:turn(@page.facing))
+  @hint()
+}
+
 fn finds_way_after(take app: App, undos: Int) -> Bool {
   for _ in 0..undos { app.undo() }
-  app.play(:turn(app.page.facing))  // This begins the count again.
-  app.hint()
+  app.first_hint()
   app.news.starts_with("The shrine can still be reached.")
 }
 
@@ -63,8 +70,7 @@ test "from anywhere, p takes back just what it said, and then wins on ground tha
   var app = strayed(seed, number, lead, strays)
   if app.page.outcome == :arrived { return }
 
-  app.play(:turn(app.page.facing))
-  app.hint()
+  app.first_hint()
   if app.news.cut_text("Take back ").1 is some(rest) {
     count = rest.cut(' ').0.to_int() else panic("it gives no number")
     expect finds_way_after(app, count) and not finds_way_after(app, count - 1)
@@ -116,10 +122,7 @@ test "a delve does what counting presses of Space would, and is one move" (seed:
   set_time_limit(120s)  // Each case delves some hundreds of times.
   first = jumble(seed)
   for at, start in grid.all_spots {
-    if first.ground(start)?.bears_pilgrim() != true or first.has_awake_beast(start) { continue }
-
-    page = Page.new(first.parchment, first.wear, first.beasts, start, at % 5)
-    var before = App.new(0, 1, Puzzle { page, solution: [] })
+    var before = sitting_at(stood_on(first, start, allowance: at % 5) else continue)
     before.play(:turn(Direction.all[at % 4]))
     if at % 7 < 3 { before.play(:wait) }
 
@@ -140,8 +143,8 @@ test "a delve does what counting presses of Space would, and is one move" (seed:
 
 // Asks afresh for a light, and does what its words say if the cell is beside her.
 fn check_warning(take app: App) {
-  app.play(:turn(app.page.facing))
-  for _ in 0..2 { app.hint() }
+  app.first_hint()
+  app.hint()
 
   named = Age.all.first_where(age => app.news.contains("down to the {age.title}'"))
   towards = Direction.all.first_where(way => app.page.pilgrim.next(way) == app.lit)
@@ -159,7 +162,7 @@ test "a light warns exactly when scraping straight down to its map gets her caug
   seeds: [u32; 4],
 ) {
   for seed in seeds {
-    var app = App.new(0, 1, Puzzle { page: lair(seed), solution: [] })
+    var app = sitting_at(lair(seed))
     if hints.verdict(app.puzzle, app.page) is not :way(_) { continue }
 
     for _ in 0..2 { app.hint() }
@@ -172,7 +175,7 @@ test "a light warns exactly when scraping straight down to its map gets her caug
 }
 
 test "a scrape that p plays has the same news as Space" (seed: u32) {
-  var app = App.new(0, 1, Puzzle { page: lair(seed), solution: [] })
+  var app = sitting_at(lair(seed))
   if hints.verdict(app.puzzle, app.page) is not :way(_) { return }
 
   while app.page.outcome == :walking {

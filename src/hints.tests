@@ -2,9 +2,9 @@ import ./chapters { PageNumber }
 import ./grid { Direction }
 import ./testing/model { cheapest_win }
 import ./testing/random_pages { nook }
-import ./testing/sketch { after, at, sketch }
+import ./testing/sketch { after, at, sketch, without_route }
 
-fn judged(page: Page) -> Verdict { verdict(Puzzle { page, solution: [] }, page) }
+fn judged(page: Page) -> Verdict { verdict(without_route(page), page) }
 
 test "a page is lost after a hole or a catch, or with too few scrapes" {
   expect judged(after(sketch(["..+/."], worn: "000/3"), "S_")) == :lost
@@ -53,7 +53,7 @@ fn to_take_back(keys: Str) -> Size {
     page = if key == 'r' { first } else { after(page, "{key}") }
   }
 
-  moves_to_take_back(Puzzle { page: first, solution: [] }, past)
+  moves_to_take_back(without_route(first), past)
 }
 
 test "it goes back to just before the slip, however long ago that was" (before: u8, since: u8) {

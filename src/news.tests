@@ -1,7 +1,7 @@
 import ./grid { Direction, Grid, Spot }
 import ./page { Depth, Move }
 import ./parchment { Age, Parchment }
-import ./testing/random_pages { jumble }
+import ./testing/random_pages { jumble, stood_on, without_beasts }
 import ./testing/sketch { after, at, sketch }
 
 fn news_of(before: Page, move: Move) -> Text {
@@ -59,11 +59,9 @@ fn could_open(page: Page, direction: Direction, twin: Spot) -> Bool {
 
 // Each hint is tried by the game's own rules, for every step from every cell.
 test "the news hints at a scrape exactly where one could help" (seed: u32) {
-  first = jumble(seed)
+  first = without_beasts(jumble(seed))
   for start in grid.all_spots {
-    if first.ground(start)?.bears_pilgrim() != true { continue }
-
-    before = Page.new(first.parchment, first.wear, [], start, 9)
+    before = stood_on(first, start) else continue
     for direction in Direction.all {
       var page = copy before
       report = page.play(:step(direction))
@@ -86,9 +84,7 @@ test "a beast wakes exactly when a scrape uncovers it, and any other on that cel
   set_time_limit(120s)  // Each case scrapes from every cell.
   first = jumble(seed)
   for i, start in grid.all_spots {
-    if first.ground(start)?.bears_pilgrim() != true or first.has_awake_beast(start) { continue }
-
-    placed = Page.new(first.parchment, first.wear, first.beasts, start, 9)
+    placed = stood_on(first, start) else continue
     before = after(placed, ["W", ".D", ".S", ".A", "D", ".W"][i % 6])
     (page, text) = (after(before, "_"), news_of(before, :scrape))
     if page.wear == before.wear or page.outcome != :walking {

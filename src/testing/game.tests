@@ -3,11 +3,10 @@
 import extra/term_ui as ui
 import extra/tui
 import /src/app { App }
-import /src/book { Puzzle }
 import /src/chapters { PageNumber }
 import /src/page { Page }
 import /src/view
-import ./sketch { sketch }
+import ./sketch { sketch, without_route }
 
 // A sitting, and the text that's on its screen.
 pub data Game { app: App, session: ui.Session, screen: Text = "" }
@@ -31,9 +30,8 @@ pub fn lakeside(keys: Str = "", size: (Int, Int) = (80, 24), number: PageNumber 
   game_of(sitting_at(sketch(["...~.+", "^^^o"], allowance: 5), number), keys, size)
 }
 
-// A sitting on a page that's from no book, and so has no route.
 pub fn sitting_at(take page: Page, number: PageNumber = 1) -> App {
-  App.new(42, number, Puzzle { page, solution: [] })
+  App.new(42, number, without_route(page))
 }
 
 // On the sample page, the first keys win. After the second, two waits get her caught.

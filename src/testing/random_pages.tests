@@ -74,6 +74,17 @@ pub fn lair(seed: u32) -> Page {
   drawing.page(start, 4)
 }
 
+// Returns the same page with her on this cell, or none if she can't stand there.
+pub fn stood_on(page: Page, spot: Spot, allowance: Size = 9) -> Page? {
+  if page.ground(spot)?.bears_pilgrim() != true or page.has_awake_beast(spot) { return none }
+
+  Page.new(page.parchment, page.wear, page.beasts, spot, allowance)
+}
+
+pub fn without_beasts(page: Page) -> Page {
+  Page.new(page.parchment, page.wear, [], page.pilgrim, page.scrapes_left)
+}
+
 fn corner(columns: Int, rows: Int) -> List<Spot> {
   grid.all_spots.filter(spot => spot.x < columns and spot.y < rows)
 }

@@ -1,4 +1,5 @@
 // Builds a page from a few characters for each map, and plays moves on it.
+import /src/book { Puzzle }
 import /src/grid { Grid, Spot }
 import /src/page { Beast, Depth, Move, Page }
 import /src/parchment { Age, Parchment, Terrain }
@@ -66,6 +67,9 @@ fn marks(map: Str) -> List<(Spot, Char)> {
 
   found
 }
+
+// A page that's from no book has no route.
+pub fn without_route(take page: Page) -> Puzzle { Puzzle { page, solution: [] } }
 
 pub fn at(x: Int, y: Int) -> Spot { Spot { x, y } }
 
