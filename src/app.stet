@@ -47,9 +47,9 @@ pub fn App.new(seed: u32, number: PageNumber, take puzzle: Puzzle) -> App {
 }
 
 pub fn App.play(edit self, move: Move) {
-  // Every move that does more than turn her can be taken back.
+  // Every move that does more than change her facing can be taken back.
   claim @past == old @past + [old @page]
-    or (@past == old @past and is_only_turned(old @page, @page))
+    or (@past == old @past and is_same_but_facing(old @page, @page))
 
   // Undo has one step to take back for each turn, and none for a move that took no time.
   claim (@past.size > (old @past).size) == rules.report_of(old @page, move).takes_time()
@@ -67,7 +67,7 @@ pub fn App.play(edit self, move: Move) {
   @next_hint = :answer
 }
 
-spec fn is_only_turned(before: Page, after: Page) -> Bool {
+spec fn is_same_but_facing(before: Page, after: Page) -> Bool {
   after.parchment == before.parchment
     and after.wear == before.wear
     and after.scrapes_left == before.scrapes_left
@@ -203,7 +203,7 @@ pub fn App.hint(edit self) {
 }
 
 spec fn is_one_turn_on(past: [Page], page: Page, new_past: [Page], new_page: Page) -> Bool {
-  (new_past == past and is_only_turned(page, new_page))
+  (new_past == past and is_same_but_facing(page, new_page))
     or (new_past.size == past.size + 1
       and new_past[..past.size] == past
       and is_put_back(page, new_page, new_past[past.size]))
@@ -213,7 +213,7 @@ spec fn is_one_turn_on(past: [Page], page: Page, new_past: [Page], new_page: Pag
 spec fn is_put_back(before: Page, after: Page, undone: Page) -> Bool {
   if after.scrapes_left == before.scrapes_left { return undone == before }
 
-  is_only_turned(before, undone)
+  is_same_but_facing(before, undone)
     and undone.pilgrim.next(undone.facing) is some(spot)
     and after.wear.at(spot) > before.wear.at(spot)
 }
@@ -242,22 +242,22 @@ fn App.would_be_caught(self, goal: hints.Goal) -> Bool {
   towards = Direction.all.first_where(way => @page.pilgrim.next(way) == goal.spot) else return false
 
   var trial = App { ..self, past: [], view: :against_light(age) }
-  trial.play(:turn(towards))
+  trial.play(:face(towards))
   trial.delve()
   trial.page.outcome is :caught
 }
 
-// Turning takes no time, so it goes with the move after it.
+// Facing takes no time, so it goes with the move after it.
 fn App.play_turn(edit self, way: [Move]) {
   claim is_one_turn_on(old @past, old @page, @past, @page)
 
-  last = way.find_where(move => move is not :turn(_)) else panic("a way ends with a step")
+  last = way.find_where(move => move is not :face(_)) else panic("a way ends with a step")
   (before, moves_before) = (@page, @past.size)
-  for turn in way[..last] { @play(turn) }
+  for facing in way[..last] { @play(facing) }
 
   @play(way[last])
 
-  // Undo takes the turning back too, unless it was to face a cell that she scraped.
+  // Undo takes the facing back too, unless it was towards a cell that she scraped.
   if way[last] is not :scrape { @past[moves_before] = before }
 
   if @page.outcome is :walking {

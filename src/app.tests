@@ -50,7 +50,7 @@ fn strayed(seed: u32, number: PageNumber, lead: u8, strays: [Stray]) -> App {
 // Presses p as if for the first time. Facing as she already does begins the count again, and
 // changes nothing on the page.
 fn App.first_hint(edit self) {
-  @play(:turn(@page.facing))
+  @play(:face(@page.facing))
   @hint()
 }
 
@@ -123,7 +123,7 @@ test "a delve does what counting presses of Space would, and is one move" (seed:
   first = jumble(seed)
   for at, start in grid.all_spots {
     var before = sitting_at(stood_on(first, start, allowance: at % 5) else continue)
-    before.play(:turn(Direction.all[at % 4]))
+    before.play(:face(Direction.all[at % 4]))
     if at % 7 < 3 { before.play(:wait) }
 
     age = Age.all[1 + at % 3]
@@ -150,7 +150,7 @@ fn check_warning(take app: App) {
   towards = Direction.all.first_where(way => app.page.pilgrim.next(way) == app.lit)
   var obeyed = copy app
   if named is some(age) and towards is some(direction) {
-    obeyed.play(:turn(direction))
+    obeyed.play(:face(direction))
     obeyed = scraped_by_hand(obeyed, age)
   }
 

@@ -49,7 +49,7 @@ fn choices(page: Page, next_scrape: Spot?) -> List<List<Move>> {
   for direction in Direction.all {
     all.push([:step(direction)])
     if next_scrape is not none and page.pilgrim.next(direction) == next_scrape {
-      all.push(if page.facing == direction { [:scrape] } else { [:turn(direction), :scrape] })
+      all.push(if page.facing == direction { [:scrape] } else { [:face(direction), :scrape] })
     }
   }
 

@@ -1,9 +1,9 @@
 import ./testing/sketch { at, sketch }
 
-test "it walks to each cell, turns and scrapes" {
+test "it walks to each cell, faces it and scrapes" {
   page = sketch(["../^~/^+", "../^#", "../^="])
   moves = find_moves(page, [at(1, 1), at(1, 1)])
-  expect moves == [:step(:east), :turn(:south), :scrape, :scrape, :step(:south), :step(:south)]
+  expect moves == [:step(:east), :face(:south), :scrape, :scrape, :step(:south), :step(:south)]
 }
 
 test "it finds nothing if the scrapes or the allowance fall short" {
@@ -22,6 +22,6 @@ test "moves don't win if they stop short, tear the page or get her caught" {
   page = sketch(["..+/."], worn: "000/3")
   expect wins(page, [:step(:east), :step(:east)])
   expect not wins(page, [:step(:east)])
-  expect not wins(page, [:turn(:south), :scrape, :step(:east), :step(:east)])
+  expect not wins(page, [:face(:south), :scrape, :step(:east), :step(:east)])
   expect not wins(sketch([".+/B"]), [:wait, :wait, :step(:east)])
 }

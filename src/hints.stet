@@ -44,7 +44,7 @@ fn rest_of_route(puzzle: Puzzle, page: Page) -> List<Move>? {
   for at, move in puzzle.solution {
     if position(played) == position(page) {
       rest = copy puzzle.solution[at..]
-      return if played.facing == page.facing { rest } else { [:turn(played.facing)] + rest }
+      return if played.facing == page.facing { rest } else { [:face(played.facing)] + rest }
     }
 
     _ = played.play(move)

@@ -35,9 +35,9 @@ test "all along the route, whichever way she faces, the way is a cheapest one" (
   puzzle = book.make_puzzle(seed, number)
   var page = copy puzzle.page
   for move in puzzle.solution {
-    var turned = copy page
-    _ = turned.play(:turn(facing))
-    :way(moves) = verdict(puzzle, turned) else panic("there's no way")
+    var faced = copy page
+    _ = faced.play(:face(facing))
+    :way(moves) = verdict(puzzle, faced) else panic("there's no way")
     spent = moves.count(each_move => each_move == :scrape)
     expect page.scrapes_left - spent == chapters.chapter(number).spare_scrapes
     _ = page.play(move)
@@ -81,6 +81,6 @@ test "the goal is the next cell to scrape, as deep as the way needs it" {
   expect next_goal(after(page, "d_._d_"), way[6..]) == Goal { spot: at(4, 0), age: none }
 
   // She crosses the Kings' road, and only later scrapes it away.
-  crossing = [Move.scrape, :step(:east), :step(:east), :turn(:west), :scrape]
+  crossing = [Move.scrape, :step(:east), :step(:east), :face(:west), :scrape]
   expect next_goal(sketch([".~.", "^="]), crossing) == Goal { spot: at(1, 0), age: :kings }
 }

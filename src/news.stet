@@ -15,7 +15,7 @@ pub fn after_move(before: Page, report: Report, page: Page) -> Text {
     :scraped => scrape_text(before, page)
     :walked if ground is some(:river(_)) => "The river carries her as far as it's exposed."
     :walked if ground is some(:door(twin)) => shut_door_text(page, twin)
-    :walked | :waited | :turned => ""
+    :walked | :waited | :faced => ""
   }
 }
 

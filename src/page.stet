@@ -7,16 +7,17 @@ import ./rules { Stance, carried, follow_their_age, have_stirred, have_warned, h
 pub type Depth = u8 where it <= hole
 pub const hole = age_count
 
-pub type Move = step(Direction) | turn(Direction) | scrape | wait
+// A turn is the time that a step, a scrape or a wait takes. Facing takes none.
+pub type Move = step(Direction) | face(Direction) | scrape | wait
 pub type Outcome = walking | arrived | torn | caught
 pub type Refusal = page_over | edge | blocked(Terrain) | upstream | beast_there | no_scrapes_left
 
 // What came of a move.
-pub type Report = walked | used_door | turned | scraped | waited | refused(Refusal)
+pub type Report = walked | used_door | faced | scraped | waited | refused(Refusal)
 
 pub table Report.takes_time(self) -> Bool {
   :walked or :used_door or :scraped or :waited => true
-  :turned or :refused(_)                       => false
+  :faced or :refused(_)                        => false
 }
 
 // A beast that's awake takes one turn to crouch, and springs one cell in the next.
@@ -144,9 +145,9 @@ pub fn Page.play(edit self, move: Move) -> Report {
   if @outcome is not :walking { return :refused(:page_over) }
   report = match move {
     :step(direction) => @step(direction)
-    :turn(direction) => {
+    :face(direction) => {
       @facing = direction
-      :turned
+      :faced
     }
     :scrape => @scrape()
     :wait => :waited
@@ -160,7 +161,7 @@ pub fn Page.play(edit self, move: Move) -> Report {
   report
 }
 
-// She turns that way even if she can't go there.
+// She faces in that direction even if she can't go there.
 fn Page.step(edit self, direction: Direction) -> Report {
   proved require @outcome is :walking
 

@@ -4,7 +4,7 @@ test "she walks over meadows, orchards and roads" {
   expect after(sketch([".o/^="]), "ds").pilgrim == at(1, 1)
 }
 
-test "she turns to face what she can't cross" {
+test "she faces what she can't cross" {
   var page = sketch(["../^{each("~", "f", "^", "#")}"])
   page = after(page, "d")
   expect page.play(:step(:south)) is :refused(:blocked(_))
@@ -123,7 +123,7 @@ test "a beast moves every other turn" {
     == [5, 4, 4, 3]
 }
 
-test "turning and refused moves give a beast no time" {
+test "facing and refused moves give a beast no time" {
   expect after(sketch([".B"]), "WSAwasd_").beasts == [Beast { age: :surveyors, spot: at(1, 0) }]
 }
 

@@ -26,7 +26,7 @@ pub spec fn report_of(page: Page, move: Move) -> Report {
 
   match move {
     :step(direction) => report_of_step(page, direction)
-    :turn(_) => :turned
+    :face(_) => :faced
     :scrape => report_of_scrape(page)
     :wait => :waited
   }
@@ -103,7 +103,7 @@ pub spec fn carried(parchment: Parchment, wear: Grid<Depth>, from: Stance, cells
 pub spec fn stance_after(page: Page, move: Move, wear: Grid<Depth>) -> Stance {
   acted = match move {
     :step(facing) if page.outcome == :walking => Stance { spot: end_of_step(page, facing), facing }
-    :turn(facing) if page.outcome == :walking => Stance { spot: page.pilgrim, facing }
+    :face(facing) if page.outcome == :walking => Stance { spot: page.pilgrim, facing }
     else => Stance { spot: page.pilgrim, facing: page.facing }
   }
 
@@ -114,7 +114,7 @@ pub spec fn stance_after(page: Page, move: Move, wear: Grid<Depth>) -> Stance {
 // already won the page or torn it.
 pub spec fn goes_on(page: Page, move: Move) -> Bool {
   match (report_of(page, move), move) {
-    (:turned | :refused(_), _) => false
+    (:faced | :refused(_), _) => false
     (:scraped, _) =>
       page.pilgrim.next(page.facing) is some(target) and page.wear.at(target) < Int(Age.giants)
     (_, :step(direction)) =>

@@ -6,7 +6,7 @@ import ./grid { Direction }
 import ./parchment { Age }
 import ./screen
 
-// Each direction has an arrow, and a letter from WASD and from vi. With Shift, she only turns.
+// Each direction has an arrow, and a letter from WASD and from vi. With Shift, she only faces.
 table keys_for(direction: Direction) -> (Key, Str) {
   :north => (:up, "wk")
   :east  => (:right, "dl")
@@ -71,7 +71,7 @@ fn handle_keys(edit app: App) {
     (arrow, letters) = keys_for(direction)
     if ui.is_pressed(arrow) or is_any_pressed(letters) { app.play(:step(direction)) }
     if ui.is_pressed(arrow, mods: :shift) or is_any_pressed(letters.upper_ascii()) {
-      app.play(:turn(direction))
+      app.play(:face(direction))
     }
   }
 

@@ -14,7 +14,7 @@ const effort_of_survey = 60
 // A step still to go weighs more than a turn already taken, so the search heads for the shrine.
 const step_weight = 3
 
-// All that play changes but her facing, since turning is free and the scrapes follow from the wear.
+// All that play changes but her facing, which is free. The scrapes follow from the wear.
 pub type Position = (Grid<Depth>, Spot, List<Beast>)
 
 pub fn position(page: Page) -> Position { (page.wear, page.pilgrim, page.beasts) }
@@ -118,7 +118,7 @@ fn turns(page: Page, open: OpenGround) -> List<(List<Move>, Spot?)> {
   for direction in Direction.all {
     spot = page.pilgrim.next(direction) else continue
     all.push(([:step(direction)], none))
-    if is_worth_scraping(page, open, spot) { all.push(([:turn(direction), :scrape], spot)) }
+    if is_worth_scraping(page, open, spot) { all.push(([:face(direction), :scrape], spot)) }
   }
 
   all.push(([:wait], none))

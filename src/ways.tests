@@ -13,7 +13,7 @@ fn cost(page: Page) -> Int? {
 test "it walks round before it scrapes, and scrapes if it must" {
   expect find(sketch([".~+/...", "^="]))
     == [:step(:south), :step(:east), :step(:east), :step(:north)]
-  expect find(sketch([".~+", "^="])) == [:turn(:east), :scrape, :step(:east), :step(:east)]
+  expect find(sketch([".~+", "^="])) == [:face(:east), :scrape, :step(:east), :step(:east)]
   expect find(sketch([".~+", "^="], allowance: 0)) is none
 }
 

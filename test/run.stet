@@ -14,10 +14,10 @@ table key_for(move: Move) -> Str {
   :step(:south) => "\x1b[B"
   :step(:east)  => "\x1b[C"
   :step(:west)  => "\x1b[D"
-  :turn(:north) => "W"
-  :turn(:south) => "S"
-  :turn(:east)  => "D"
-  :turn(:west)  => "A"
+  :face(:north) => "W"
+  :face(:south) => "S"
+  :face(:east)  => "D"
+  :face(:west)  => "A"
   :scrape       => " "
   :wait         => "."
 }

@@ -10,7 +10,7 @@ test "an arrow or a letter moves her" {
   expect lakeside(each(right, "d", "l")).shows(". @▸. ≈°. †")
 }
 
-test "with Shift, she turns without moving" {
+test "with Shift, she faces without moving" {
   expect lakeside(each(shift_down, "S", "J")).shows("@▾. . ≈°")
   expect lakeside("dA").shows(". ◂@. ≈°")
 }

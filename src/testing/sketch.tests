@@ -78,10 +78,10 @@ pub table move_for(key: Char) -> Move {
   'd'  => :step(:east)
   's'  => :step(:south)
   'a'  => :step(:west)
-  'W'  => :turn(:north)
-  'D'  => :turn(:east)
-  'S'  => :turn(:south)
-  'A'  => :turn(:west)
+  'W'  => :face(:north)
+  'D'  => :face(:east)
+  'S'  => :face(:south)
+  'A'  => :face(:west)
   '.'  => :wait
   '_'  => :scrape
   else => panic("no such move")
