@@ -239,7 +239,8 @@ fn App.answer(edit self) {
 // dodge a beast first, or between two layers.
 fn App.would_be_caught(self, goal: hints.Goal) -> Bool {
   age = goal.age else return false
-  towards = Direction.all.first_where(way => @page.pilgrim.next(way) == goal.spot) else return false
+  towards = Direction.all.first_where(direction => @page.pilgrim.next(direction) == goal.spot)
+    else return false
 
   var trial = App { ..self, past: [], view: :against_light(age) }
   trial.play(:face(towards))

@@ -147,7 +147,7 @@ fn check_warning(take app: App) {
   app.hint()
 
   named = Age.all.first_where(age => app.news.contains("down to the {age.title}'"))
-  towards = Direction.all.first_where(way => app.page.pilgrim.next(way) == app.lit)
+  towards = Direction.all.first_where(direction => app.page.pilgrim.next(direction) == app.lit)
   var obeyed = copy app
   if named is some(age) and towards is some(direction) {
     obeyed.play(:face(direction))

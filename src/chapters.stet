@@ -1,6 +1,6 @@
 // What each page of a book asks of the player. The first six each bring in something new.
 import ./parchment { Age }
-import ./route { Crossing, Way }
+import ./route { Crossing, Feature }
 
 pub data Chapter {
   title: Text,
@@ -18,7 +18,7 @@ pub type PageNumber = Int where 1 <= it <= page_count
 
 pub fn chapter(number: PageNumber) -> Chapter { chapters[number - 1] }
 
-fn via(way: Way, age: Age) -> Crossing { Crossing { way, age } }
+fn via(feature: Feature, age: Age) -> Crossing { Crossing { feature, age } }
 
 const chapters: List<Chapter> = [
   Chapter {

@@ -42,8 +42,8 @@ pub fn Spot.next(self, direction: Direction) -> Spot? {
 // Counts steps, which are never diagonal.
 pub fn Spot.distance(self, other: Spot) -> Int { (@x - other.x).abs() + (@y - other.y).abs() }
 
-// Returns the directions that lead closer to `other`, with the longer way first. In a tie, that's
-// east or west.
+// Returns the directions that lead closer to `other`, with the one that has further to go first. In
+// a tie, that's east or west.
 pub fn Spot.directions_to(self, other: Spot) -> List<Direction> {
   (dx, dy) = (other.x - @x, other.y - @y)
   var directions = List<Direction>()

@@ -27,7 +27,7 @@ test "on a small page, the verdict agrees with playing it in every way" (seed: u
   }
 }
 
-test "all along the route, whichever way she faces, the way is a cheapest one" (
+test "all along the route, whatever she faces, the way is a cheapest one" (
   seed: u32,
   number: PageNumber,
   facing: Direction,

@@ -141,7 +141,7 @@ test "a beast doesn't swim, or enter a door or the shrine" {
   expect after(page, "....").beasts[0].spot == at(2, 0)
 }
 
-test "a beast takes the longer way first, and the other if that's shut" {
+test "a beast closes the longer gap first, and the other if that's shut" {
   expect after(sketch(["../../.B"]), "..").beasts[0].spot == at(1, 1)
   expect after(sketch(["../.^/.B"]), "..").beasts[0].spot == at(0, 2)
 }

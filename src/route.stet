@@ -6,16 +6,17 @@ import ./landscape { Landscape, blob, wander }
 import ./page { Beast, Depth }
 import ./parchment { Age, Terrain }
 
-pub table Way | length: Int {
-  road        | 5
-  orchard     | 3
-  river       | 9
-  door        | 8
-  lair        | 5
-  den         | 6
+// What a crossing takes her through.
+pub table Feature | length: Int {
+  road            | 5
+  orchard         | 3
+  river           | 9
+  door            | 8
+  lair            | 5
+  den             | 6
 }
 
-pub data Crossing { way: Way, age: Age }
+pub data Crossing { feature: Feature, age: Age }
 
 // A cell that she stands on. `worn` layers are gone from it when the page begins.
 pub data Foothold {
@@ -46,7 +47,7 @@ const min_meadow_length = 2
 pub fn lay(edit rng: Rng, edit land: Landscape, crossings: [Crossing]) -> Route? {
   start = Spot { x: 1, y: rng.between(2, grid.height - 3) }
   line = wander(edit rng, start, :east, max_swerve: 6).filter(spot => spot.x < grid.width - 1)
-  meadow_cells = line.size - crossings.sum(crossing => crossing.way.length)
+  meadow_cells = line.size - crossings.sum(crossing => crossing.feature.length)
   meadow_lengths = try share_out(edit rng, meadow_cells, crossings.size + 1)
 
   var footholds = List<Foothold>(), at = 0
@@ -58,7 +59,7 @@ pub fn lay(edit rng: Rng, edit land: Landscape, crossings: [Crossing]) -> Route?
     land.cover(:surveyors, blob(edit rng, line[at + length / 2], 1), :meadow)
     at += length
     crossing = crossings.get(i) else break
-    end = at + crossing.way.length
+    end = at + crossing.feature.length
     footholds.append(draw_crossing(edit rng, edit land, crossing, line[at..=end]))
     at = end
   }
@@ -107,7 +108,7 @@ fn draw_crossing(
   line: [Spot],
 ) -> List<Foothold> {
   cells = line[..line.size - 1]
-  match crossing.way {
+  match crossing.feature {
     :road => draw_road(edit rng, edit land, crossing.age, cells)
     :orchard => draw_orchard(edit rng, edit land, crossing.age, cells)
     :river => draw_river(edit rng, edit land, crossing.age, line)
@@ -180,7 +181,7 @@ fn draw_lair(edit rng: Rng, edit land: Landscape, age: Age, cells: [Spot]) -> Li
   })
 }
 
-// The way out of this clearing has a beast asleep under it. She has to wake it, and slip past.
+// The exit from this clearing has a beast asleep under it. She has to wake it, and slip past.
 fn draw_den(edit rng: Rng, edit land: Landscape, age: Age, cells: [Spot]) -> List<Foothold> {
   draw_clearing(edit rng, edit land, age, cells[cells.size - 4])
   cells.map(spot => {

@@ -80,7 +80,7 @@ pub spec fn end_of_step(page: Page, direction: Direction) -> Spot {
   }
 }
 
-// Where she is, and which way she faces.
+// Where she is, and the direction that she faces.
 pub spec data Stance { spot: Spot, facing: Direction }
 
 // Where a ride of at most `cells` sets her down.
@@ -165,8 +165,8 @@ pub spec fn hunted(
 }
 
 // A covered beast sleeps. An exposed one crouches, and in its next turn springs one cell closer to
-// her: the longer way if it can, and east or west in a tie. If both ways are shut, it stays
-// crouched.
+// her: across the longer gap if it can, and east or west in a tie. If both directions are shut, it
+// stays crouched.
 spec fn beast_after(
   parchment: Parchment,
   wear: Grid<Depth>,
@@ -206,7 +206,7 @@ pub spec fn spring_of(
   if dx.abs() >= dy.abs() { across else along } else { along else across }
 }
 
-// The next cell that way, if it's exposed dry land of the beast's own age with no beast on it.
+// The cell in that direction, if it's exposed dry land of the beast's own age with no beast on it.
 spec fn landing(
   parchment: Parchment,
   wear: Grid<Depth>,

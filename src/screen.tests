@@ -66,9 +66,9 @@ fn mark(page: Page, age: Age, spot: Spot) -> Text {
   if terrain is not :road { return "{sample(terrain).char_list()[0]}" }
 
   arms = Direction.all.filter(
-    way => spot.next(way) is some(next) and page.parchment.terrain(age, next) is :road
+    direction => spot.next(direction) is some(next) and page.parchment.terrain(age, next) is :road
   )
-  "{"═║═╚║║╔╠═╝═╩╗╣╦╬".char_list()[arms.sum(way => 1 << Int(way))]}"
+  "{"═║═╚║║╔╠═╝═╩╗╣╦╬".char_list()[arms.sum(direction => 1 << Int(direction))]}"
 }
 
 // Whether `text` is what follows that mark, in a cell that has no trace.

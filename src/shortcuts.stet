@@ -1,4 +1,4 @@
-// Overgrows every way to the shrine that would cost fewer scrapes than the route does, so that the
+// Overgrows every path to the shrine that would cost fewer scrapes than the route does, so that the
 // allowance is as tight as it's meant to be.
 import random { Rng }
 import ./grid { Direction, Grid, Spot }
@@ -15,8 +15,8 @@ pub fn close(edit rng: Rng, edit land: Landscape, route: Route) -> Bool {
   for hold in route.footholds { is_on_route.set(hold.spot, true) }
 
   (start, cost) = (route.start(), route.scrapes().size)
-  while cheaper_way(land, start, cost) is some(way) {
-    var strays = way.filter(step => not is_on_route.at(step.spot))
+  while cheaper_path(land, start, cost) is some(path) {
+    var strays = path.filter(step => not is_on_route.at(step.spot))
     rng.shuffle(edit strays)
     gap = strays.max_by(step => how_well_it_closes(land, step)) else return false
     land.overgrow(gap.age, gap.spot)
@@ -37,9 +37,9 @@ fn how_well_it_closes(land: Landscape, step: Step) -> Int {
   closed_sides + (if is_covered { 1 } else { 0 }) - (if is_landmark { 3 } else { 0 })
 }
 
-// Returns the cheapest way to the shrine, if it costs less than `limit`. This is Dijkstra's search.
-// It ignores beasts and currents, which can only make a way cost more.
-fn cheaper_way(land: Landscape, start: Spot, limit: Int) -> List<Step>? {
+// Returns the cheapest path to the shrine, if it costs less than `limit`. This is Dijkstra's
+// search. It ignores beasts and currents, which can only make a path cost more.
+fn cheaper_path(land: Landscape, start: Spot, limit: Int) -> List<Step>? {
   var steps = List<Step>(), is_reached = Grid.filled(false)
   var waiting = List.filled_by(limit, _ => Deque<Step>())
   if limit > 0 {
@@ -78,11 +78,11 @@ fn cheaper_way(land: Landscape, start: Spot, limit: Int) -> List<Step>? {
 // Returns the steps that lead to the last one.
 fn trace_back(steps: [Step]) -> List<Step> {
   var step = steps[steps.size - 1]
-  var way: List<Step> = [step]
+  var path: List<Step> = [step]
   while step.previous is some(previous) {
     step = steps[previous]
-    way.push(step)
+    path.push(step)
   }
 
-  way
+  path
 }

@@ -131,7 +131,7 @@ test "with nothing left to scrape, the shrine is lit" {
   expect game.app.lit is some(spot) and game.page().ground(spot) == :shrine
 }
 
-test "the light warns if scraping straight down would get her caught, whichever way she faces" {
+test "the light warns if scraping straight down would get her caught, whatever she faces" {
   game = book_page(297, 4, each("dddadddpp", "dddadddWpp"))
   expect game.app.lit == at(7, 6) and game.page().scrapes_left == 20
   expect game.news() == "{to_the_orchard}\n{warning}"
