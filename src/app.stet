@@ -196,7 +196,7 @@ pub fn App.hint(edit self) {
     :light(way) => {
       goal = hints.next_goal(@page, way)
       @news = news.of_goal(@page, goal, @would_be_caught(goal))
-      (@lit, @next_hint) = (goal.spot, :play_turn(way))
+      (@lit, @next_hint) = (goal.spot(), :play_turn(way))
     }
     :play_turn(way) => @play_turn(way)
   }
@@ -238,9 +238,9 @@ fn App.answer(edit self) {
 // Whether the goal is beside her, and facing it and pressing x would get her caught. A way may
 // dodge a beast first, or between two layers.
 fn App.would_be_caught(self, goal: hints.Goal) -> Bool {
-  age = goal.age else return false
-  towards = Direction.all.first_where(direction => @page.pilgrim.next(direction) == goal.spot)
-    else return false
+  :scrape(spot, age) = goal else return false
+  towards =
+    Direction.all.first_where(direction => @page.pilgrim.next(direction) == spot) else return false
 
   var trial = App { ..self, past: [], view: :against_light(age) }
   trial.play(:face(towards))
@@ -263,7 +263,7 @@ fn App.play_turn(edit self, way: [Move]) {
 
   if @page.outcome is :walking {
     rest = copy way[last + 1..]
-    (@lit, @next_hint) = (hints.next_goal(@page, rest).spot, :play_turn(rest))
+    (@lit, @next_hint) = (hints.next_goal(@page, rest).spot(), :play_turn(rest))
   }
 }
 

@@ -1,16 +1,20 @@
 // Works out how to play a page, given the cells to scrape: where to walk between scrapes, and how
 // to get past the beasts.
+//
+// This search is for making a page, and ways.stet's is for hints. That one has to choose the
+// scrapes too, and is too slow to run on every draft. This one decides which drafts are kept, so
+// changing it changes the pages that a seed gives.
 import ./grid { Direction, Spot }
 import ./page { Beast, Move, Page }
 
 // A page that takes longer than this to work out would be too hard for a player as well.
-const max_trials = 2000
+const max_attempts = 2000
 
-// A way to begin the page, and the number of the planned scrapes that it has made.
-type Trial { page: Page, moves: List<Move>, scrapes_made: Size }
+// Some first moves, the page after them, and the number of the planned scrapes that they've made.
+type Attempt { page: Page, moves: List<Move>, scrapes_made: Size }
 
-// All that matters about a trial, since the wear follows from the scrapes that it has made.
-type Position = (Size, Spot, List<Beast>)
+// All that matters about an attempt, since the wear follows from the scrapes that it has made.
+type Progress = (Size, Spot, List<Beast>)
 
 pub fn wins(page: Page, moves: [Move]) -> Bool {
   var played = copy page
@@ -22,19 +26,19 @@ pub fn wins(page: Page, moves: [Move]) -> Bool {
 pub fn find_moves(page: Page, scrapes: [Spot]) -> List<Move>? {
   // There's a queue for each number of scrapes made. The search stays in the furthest one, and only
   // goes back if a scrape has left her trapped.
-  var queues = List.filled_by(scrapes.size + 1, _ => Deque<Trial>()), seen = Set<Position>()
-  queues[0].push_back(Trial { page, moves: [], scrapes_made: 0 })
+  var queues = List.filled_by(scrapes.size + 1, _ => Deque<Attempt>()), seen = Set<Progress>()
+  queues[0].push_back(Attempt { page, moves: [], scrapes_made: 0 })
 
-  for _ in 0..max_trials {
+  for _ in 0..max_attempts {
     furthest = try queues.find_last_where(queue => not queue.is_empty())
-    trial = queues[furthest].pop_front() else panic("that queue isn't empty")
-    for moves in choices(trial.page, scrapes.get(trial.scrapes_made)) {
-      next = trial.after(moves)
+    attempt = queues[furthest].pop_front() else panic("that queue isn't empty")
+    for moves in choices(attempt.page, scrapes.get(attempt.scrapes_made)) {
+      next = attempt.after(moves)
       if next.page.outcome is :arrived { return next.moves }
 
-      position = (next.scrapes_made, next.page.pilgrim, next.page.beasts)
-      if next.page.outcome is :walking and not seen.has(position) {
-        seen.add(position)
+      progress = (next.scrapes_made, next.page.pilgrim, next.page.beasts)
+      if next.page.outcome is :walking and not seen.has(progress) {
+        seen.add(progress)
         queues[next.scrapes_made].push_back(next)
       }
     }
@@ -56,7 +60,7 @@ fn choices(page: Page, next_scrape: Spot?) -> List<List<Move>> {
   all
 }
 
-fn Trial.after(self, moves: [Move]) -> Trial {
+fn Attempt.after(self, moves: [Move]) -> Attempt {
   var next = self
   for move in moves {
     if next.page.play(move) is :scraped { next.scrapes_made += 1 }

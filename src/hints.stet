@@ -88,7 +88,13 @@ pub fn moves_to_take_back(puzzle: Puzzle, past: [Page]) -> Size {
 }
 
 // A cell to scrape down to this age, or the shrine if there's no more to scrape.
-pub data Goal { spot: Spot, age: Age? }
+pub type Goal = scrape(Spot, Age) | shrine(Spot)
+
+pub fn Goal.spot(self) -> Spot {
+  match self {
+    :scrape(spot, _) | :shrine(spot) => spot
+  }
+}
 
 // The age is the one that the way leaves exposed, when it goes on to use that cell or scrape
 // another.
@@ -97,14 +103,14 @@ pub fn next_goal(page: Page, way: [Move]) -> Goal {
   for move in way {
     ahead = if move is :step(direction) { played.pilgrim.next(direction) } else { played.ahead() }
     if goal is some(found) {
-      is_used = played.pilgrim == found.spot or (move is :step(_) and ahead == found.spot)
-      if is_used or (move is :scrape and ahead != found.spot) { return found }
+      is_used = played.pilgrim == found.spot() or (move is :step(_) and ahead == found.spot())
+      if is_used or (move is :scrape and ahead != found.spot()) { return found }
     }
 
     if played.play(move) is :scraped and ahead is some(spot) {
-      goal = Goal { spot, age: played.age_at(spot) }
+      goal = :scrape(spot, played.age_at(spot) else panic("a way wears no hole"))
     }
   }
 
-  goal else Goal { spot: played.pilgrim, age: none }
+  goal else :shrine(played.pilgrim)
 }

@@ -76,11 +76,11 @@ test "the goal is the next cell to scrape, as deep as the way needs it" {
     :step(:east),
     :step(:east),
   ]
-  expect next_goal(page, way) == Goal { spot: at(2, 0), age: :monks }
-  expect next_goal(after(page, "d_._d"), way[5..]) == Goal { spot: at(3, 0), age: :kings }
-  expect next_goal(after(page, "d_._d_"), way[6..]) == Goal { spot: at(4, 0), age: none }
+  expect next_goal(page, way) == :scrape(at(2, 0), :monks)
+  expect next_goal(after(page, "d_._d"), way[5..]) == :scrape(at(3, 0), :kings)
+  expect next_goal(after(page, "d_._d_"), way[6..]) == :shrine(at(4, 0))
 
   // She crosses the Kings' road, and only later scrapes it away.
   crossing = [Move.scrape, :step(:east), :step(:east), :face(:west), :scrape]
-  expect next_goal(sketch([".~.", "^="]), crossing) == Goal { spot: at(1, 0), age: :kings }
+  expect next_goal(sketch([".~.", "^="]), crossing) == :scrape(at(1, 0), :kings)
 }

@@ -96,8 +96,8 @@ pub fn no_way(is_certain: Bool, count: Size) -> Text {
 }
 
 pub fn of_goal(page: Page, goal: Goal, would_be_caught: Bool) -> Text {
-  age = goal.age else return "No more scraping is needed."
-  ground = page.parchment.terrain(age, goal.spot)
+  :scrape(spot, age) = goal else return "No more scraping is needed."
+  ground = page.parchment.terrain(age, spot)
   var text = "Scrape the lit cell down to the {age.title}' {ground.noun()}."
   if would_be_caught {
     text.add("\nDoing it all right now would get her caught. Another p shows how.")

@@ -1,4 +1,5 @@
 // Searches for a way: moves that win a page from where she stands, over ground that can be read.
+// Unlike guide.stet, which is told what to scrape, it works from wherever the player has got to.
 import ./bearings { Bearings, OpenGround }
 import ./grid { Direction, Grid, Spot }
 import ./guide
