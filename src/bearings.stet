@@ -43,7 +43,9 @@ pub fn Bearings.favor_scraping(self, page: Page, spot: Spot) -> Bool {
     below = Footing { spot, age }
     spare = now.scrapes - (Int(age) - page.wear.at(spot))
     @is_within(below, spare)
-      or (twin_of(page, below) is some(twin) and is_exposed(page, twin) and @is_within(twin, spare))
+      or (remaining_twin(page, below) is some(twin)
+        and is_exposed(page, twin)
+        and @is_within(twin, spare))
   })
 }
 
@@ -84,7 +86,7 @@ fn is_nearer(a: (Distance, Footing), b: (Distance, Footing)) -> Bool { a.0 < b.0
 fn for_each_approach(page: Page, open: OpenGround, to: Footing, visit: fn(Footing, Size)) {
   // An open door is no hindrance, since she can usually step back through it, or scrape it shut.
   if is_exposed(page, to)
-      and twin_of(page, to) is some(twin)
+      and remaining_twin(page, to) is some(twin)
       and open.at(twin.spot)[Int(twin.age)] {
     for_each_step_onto(page, open, twin, visit)
   }
@@ -113,11 +115,9 @@ fn is_exposed(page: Page, footing: Footing) -> Bool {
 }
 
 // Returns none unless this is a door whose twin is still on the page.
-fn twin_of(page: Page, door: Footing) -> Footing? {
-  :door(spot) = page.parchment.terrain(door.age, door.spot) else return none
-  is_left = page.wear.at(spot) <= Int(door.age)
-    and page.parchment.terrain(door.age, spot) == :door(door.spot)
-  if is_left { Footing { spot, age: door.age } } else { none }
+fn remaining_twin(page: Page, door: Footing) -> Footing? {
+  spot = try page.parchment.twin_of(door.age, door.spot)
+  if page.wear.at(spot) <= Int(door.age) { Footing { spot, age: door.age } } else { none }
 }
 
 // Returns the next cell that a current would take her to from here.

@@ -162,10 +162,7 @@ pub fn lit(page: Page, spot: Spot, cell: Cell) -> Cell {
 // Returns the pilgrim or the waking beast on this cell, or the hole that it has become.
 fn figure(page: Page, spot: Spot) -> Cell? {
   age = page.age_at(spot) else return cell_of("><", style(red, (0, 0, 0)))
-  if page.beasts.first_where(beast => beast.spot == spot and beast.age == age) is some(beast) {
-    return beast_cell(beast)
-  }
-
+  if page.beast_at(age, spot) is some(beast) { return beast_cell(beast) }
   if spot != page.pilgrim { return none }
 
   // She's drawn in the tint of the age that she stands on, which tells what can hunt her.

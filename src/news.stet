@@ -1,6 +1,5 @@
 // Puts what a move did, and what a hint found, into words.
 import ./delve
-import ./grid { Spot }
 import ./hints { Goal }
 import ./page { Page, Refusal, Report }
 import ./traces
@@ -14,7 +13,7 @@ pub fn after_move(before: Page, report: Report, page: Page) -> Text {
     :used_door => "She steps through the door, and out of its twin."
     :scraped => scrape_text(before, page)
     :walked if ground is some(:river(_)) => "The river carries her as far as it's exposed."
-    :walked if ground is some(:door(twin)) => shut_door_text(page, twin)
+    :walked if ground is some(:door(_)) => shut_door_text(page)
     :walked | :waited | :faced => ""
   }
 }
@@ -27,10 +26,7 @@ pub fn of_outcome(page: Page) -> Text {
       "She kneels at the shrine, with {spare} to spare."
     }
     :torn => "The knife goes through. There's a hole in the page, and it's spoiled."
-    :caught => {
-      age = page.age_at(page.pilgrim) else panic("she's never in a hole")
-      "The {age.beast} has her."
-    }
+    :caught => "The {page.age_underfoot().beast} has her."
   }
 }
 
@@ -57,9 +53,9 @@ pub fn of_refused_delve(page: Page, refusal: delve.Refusal) -> Text {
 }
 
 // The twin of the door that she's on may be covered, or else drawn over or scraped away.
-fn shut_door_text(page: Page, twin: Spot) -> Text {
-  age = page.age_at(page.pilgrim) else panic("she's never in a hole")
-  if page.wear.at(twin) < Int(age) and page.parchment.terrain(age, twin) == :door(page.pilgrim) {
+fn shut_door_text(page: Page) -> Text {
+  age = page.age_underfoot()
+  if page.parchment.twin_of(age, page.pilgrim) is some(twin) and page.wear.at(twin) < Int(age) {
     "This door is shut, since its twin isn't exposed."
   } else {
     "This door is shut for good, since its twin is gone."

@@ -89,7 +89,14 @@ pub fn Page.age_at(self, spot: Spot) -> Age? { age_at_depth(@wear.at(spot)) }
 // Returns what's exposed there, or none at a hole.
 pub fn Page.ground(self, spot: Spot) -> Terrain? { exposed(@parchment, @wear, spot) }
 
+pub fn Page.age_underfoot(self) -> Age { @age_at(@pilgrim) else panic("she's never in a hole") }
+
 pub fn Page.ahead(self) -> Spot? { @pilgrim.next(@facing) }
+
+// Returns the beast of this age that's on the cell, whether it's asleep or awake.
+pub fn Page.beast_at(self, age: Age, spot: Spot) -> Beast? {
+  @beasts.first_where(beast => beast.spot == spot and beast.age == age)
+}
 
 pub fn Page.is_awake(self, beast: Beast) -> Bool { @age_at(beast.spot) == beast.age }
 
@@ -184,8 +191,9 @@ fn Page.step(edit self, direction: Direction) -> Report {
 
 // Returns where the door on this cell leads. It's shut unless both of its ends are exposed.
 pub fn Page.door_exit(self, spot: Spot) -> Spot? {
-  some(:door(twin)) = @ground(spot) else return none
-  if @ground(twin) == :door(spot) and @age_at(twin) == @age_at(spot) { twin } else { none }
+  age = try @age_at(spot)
+  twin = try @parchment.twin_of(age, spot)
+  if @age_at(twin) == age { twin } else { none }
 }
 
 // Returns why a scrape would be refused, or none if it wouldn't.

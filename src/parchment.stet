@@ -53,6 +53,13 @@ pub fn Parchment.filled(terrain: Terrain) -> Parchment {
 
 pub fn Parchment.terrain(self, age: Age, spot: Spot) -> Terrain { @maps[Int(age)].at(spot) }
 
+// Returns the other end of this map's door, however worn the page is. It's none if there's no door
+// here, or if its twin has been drawn over and doesn't lead back.
+pub fn Parchment.twin_of(self, age: Age, spot: Spot) -> Spot? {
+  :door(twin) = @terrain(age, spot) else return none
+  if @terrain(age, twin) == :door(spot) { twin } else { none }
+}
+
 pub fn Parchment.draw(edit self, age: Age, spot: Spot, terrain: Terrain) {
   @maps[Int(age)].set(spot, terrain)
 }

@@ -128,7 +128,7 @@ fn draw_map(edit desk: Frame, app: App, beat: Int) {
 
 // The pilgrim hides her own cell's mark, so this names its age.
 fn draw_ages_caption(edit desk: Frame, page: Page) {
-  age = page.age_at(page.pilgrim) else panic("she's never in a hole")
+  age = page.age_underfoot()
   desk.put(map_left, map_top - 1, "k Kings, m Monks, g Giants, blank Surveyors. ", plain)
   desk.append(
     "She stands on the {age.title}' map.",
@@ -178,8 +178,7 @@ fn draw_layers(edit desk: Frame, top: Int, page: Page, spot: Spot) {
     match traces.reading(page, age, spot) {
       :scraped_away => desk.put(column, row, "gone", quiet)
       :illegible => desk.put(column, row, "too faint", quiet)
-      _ if page.beasts.any(beast => beast.spot == spot and beast.age == age) =>
-        desk.put(column, row, "a {age.beast}!", alarm)
+      _ if page.beast_at(age, spot) is not none => desk.put(column, row, "a {age.beast}!", alarm)
       :faint(terrain) | :exposed(terrain) => draw_sample(edit desk, column, row, age, terrain)
     }
   }

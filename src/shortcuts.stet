@@ -62,9 +62,7 @@ fn cheaper_path(land: Landscape, start: Spot, limit: Int) -> List<Step>? {
           if next.cost >= limit or not terrain.bears_pilgrim() { continue }
 
           waiting[next.cost].push_back(next)
-          if terrain is :door(twin)
-              and land.wear.at(twin) == Int(age)
-              and land.parchment.terrain(age, twin) == :door(spot) {
+          if land.parchment.twin_of(age, spot) is some(twin) and land.wear.at(twin) == Int(age) {
             waiting[next.cost].push_back(Step { ..next, spot: twin })
           }
         }

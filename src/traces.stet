@@ -45,5 +45,5 @@ pub fn sleeper(page: Page, age: Age, spot: Spot) -> Beast? {
       and any beast in page.beasts { beast.spot == spot and beast.age == age })
 
   if reading(page, age, spot) is not :faint(_) { return none }
-  page.beasts.first_where(beast => beast.spot == spot and beast.age == age)
+  page.beast_at(age, spot)
 }

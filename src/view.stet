@@ -1,6 +1,6 @@
 // What each key does.
 import extra/term_ui as ui
-import extra/tui { Key }
+import extra/tui { Key, Mods }
 import ./app { App }
 import ./grid { Direction }
 import ./parchment { Age }
@@ -13,6 +13,9 @@ table keys_for(direction: Direction) -> (Key, Str) {
   :south => (:down, "sj")
   :west  => (:left, "ah")
 }
+
+// Some terminals send Backspace as Ctrl-H.
+const backspaces: List<(Key, Mods)> = [(:backspace, :plain), (:char('h'), :ctrl)]
 
 const replay_beat = 220ms
 const ripple_beat = 400ms
@@ -43,10 +46,10 @@ fn show_game(edit app: App) {
   }
 }
 
-// Keys with Ctrl are left alone, so that Ctrl-C and Ctrl-Z still work. But Ctrl-H is Backspace.
+// Apart from Backspace, keys with Ctrl are left alone, so that Ctrl-C and Ctrl-Z still work.
 fn resume_at_any_key(edit app: App) {
   ui.intercept_keys(event => {
-    is_taken = event is :key(:char('h'), :ctrl) or (event is :key(_, mods) and not mods.has_ctrl)
+    is_taken = event is :key(key, mods) and (not mods.has_ctrl or backspaces.has((key, mods)))
     if is_taken { app.resume() }
     is_taken
   })
@@ -101,7 +104,4 @@ fn is_any_pressed(letters: Str) -> Bool {
   letters.char_list().any(letter => ui.is_pressed(:char(letter)))
 }
 
-// Some terminals send Backspace as Ctrl-H.
-fn is_backspace_pressed() -> Bool {
-  ui.is_pressed(:backspace) or ui.is_pressed(:char('h'), mods: :ctrl)
-}
+fn is_backspace_pressed() -> Bool { backspaces.any(((key, mods)) => ui.is_pressed(key, mods)) }

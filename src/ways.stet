@@ -42,8 +42,7 @@ pub fn is_way(page: Page, moves: [Move]) -> Bool {
   var played = copy page
   for move in moves {
     _ = played.play(move)
-    age = played.age_at(played.pilgrim) else panic("she's never in a hole")
-    if not traces.shows(page, age, played.pilgrim) { return false }
+    if not traces.shows(page, played.age_underfoot(), played.pilgrim) { return false }
   }
 
   guide.wins(page, moves)
