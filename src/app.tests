@@ -26,6 +26,47 @@ test "undoing retraces any play exactly" (
   expect app.past.is_empty()
 }
 
+// Presses Space as a careful player would, to get the cell ahead down to this map.
+fn scraped_by_hand(take app: App, age: Age) -> App {
+  spot = app.page.ahead() else return app
+  presses = Int(age) - app.page.wear.at(spot)
+  if presses > app.page.scrapes_left { return app }
+
+  for _ in 0..presses {
+    var next = copy app
+    next.play(:scrape)
+    if next.page.wear.at(spot) == app.page.wear.at(spot) { break }
+    app = next
+  }
+
+  app
+}
+
+// Beasts and rivers seldom cut a delve short on a book's page, so this tries every cell of a
+// jumble.
+test "a delve does what counting presses of Space would, and is one move" (seed: u32) {
+  set_time_limit(120s)  // Each case delves some hundreds of times.
+  first = jumble(seed)
+  for at, start in grid.all_spots {
+    var before = sitting_at(stood_on(first, start, allowance: at % 5) else continue)
+    before.play(:face(Direction.all[at % 4]))
+    if at % 7 < 3 { before.play(:wait) }
+
+    age = Age.all[1 + at % 3]
+    before.study(:against_light(age))
+    var app = copy before
+    app.delve()
+
+    by_hand = scraped_by_hand(before, age)
+    expect app.page == by_hand.page and app.page.outcome != :torn and app.view == before.view
+    if app.page == before.page {
+      expect app.past == before.past
+    } else {
+      expect app.news == by_hand.news and app.past == before.past + [before.page]
+    }
+  }
+}
+
 type Stray = move(Move) | delve(Age) | undo | restart | hint
 
 fn strayed(seed: u32, number: PageNumber, lead: u8, strays: [Stray]) -> App {
@@ -98,47 +139,6 @@ test "from anywhere, p takes back just what it said, and then wins on ground tha
   }
 
   expect app.page.outcome == :arrived
-}
-
-// Presses Space as a careful player would, to get the cell ahead down to this map.
-fn scraped_by_hand(take app: App, age: Age) -> App {
-  spot = app.page.ahead() else return app
-  presses = Int(age) - app.page.wear.at(spot)
-  if presses > app.page.scrapes_left { return app }
-
-  for _ in 0..presses {
-    var next = copy app
-    next.play(:scrape)
-    if next.page.wear.at(spot) == app.page.wear.at(spot) { break }
-    app = next
-  }
-
-  app
-}
-
-// Beasts and rivers seldom cut a delve short on a book's page, so this tries every cell of a
-// jumble.
-test "a delve does what counting presses of Space would, and is one move" (seed: u32) {
-  set_time_limit(120s)  // Each case delves some hundreds of times.
-  first = jumble(seed)
-  for at, start in grid.all_spots {
-    var before = sitting_at(stood_on(first, start, allowance: at % 5) else continue)
-    before.play(:face(Direction.all[at % 4]))
-    if at % 7 < 3 { before.play(:wait) }
-
-    age = Age.all[1 + at % 3]
-    before.study(:against_light(age))
-    var app = copy before
-    app.delve()
-
-    by_hand = scraped_by_hand(before, age)
-    expect app.page == by_hand.page and app.page.outcome != :torn and app.view == before.view
-    if app.page == before.page {
-      expect app.past == before.past
-    } else {
-      expect app.news == by_hand.news and app.past == before.past + [before.page]
-    }
-  }
 }
 
 // Asks afresh for a light, and does what its words say if the cell is beside her.

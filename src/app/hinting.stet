@@ -1,0 +1,103 @@
+// The course of a hint: what each p does to a sitting. hints.stet works out what there is to say.
+part of app
+
+// What the next p does. A way holds the moves that are still to play.
+type NextHint = answer | take_back(Size) | light(List<Move>) | play_turn(List<Move>)
+
+// Tells more each time, until one of her own moves, an undo or a restart begins it again.
+pub fn App.hint(edit self) {
+  claim self
+    == App { ..old self, page: @page, past: @past, news: @news, next_hint: @next_hint, lit: @lit }
+  claim if (old @page).outcome == :arrived {
+    self == old self
+  } else {
+    match old @next_hint {
+      // An answer and a light are free.
+      :answer | :light(_) => @page == old @page and @past == old @past
+      // She goes back to a page that she was really on, and keeps the history before it.
+      :take_back(count) => if 1 <= count <= (old @past).size {
+        @past == (old @past)[..(old @past).size - count] and @page == (old @past)[@past.size]
+      }
+      // One u takes back whatever was played.
+      :play_turn(_) => is_one_turn_on(old @past, old @page, @past, @page)
+    }
+  }
+
+  if @page.outcome is :arrived { return }
+
+  match copy @next_hint {
+    :answer => @answer()
+    :take_back(count) => for _ in 0..count { @undo() }
+    :light(way) => {
+      goal = hints.next_goal(@page, way)
+      @news = news.of_goal(@page, goal, @would_be_caught(goal))
+      (@lit, @next_hint) = (goal.spot(), :play_turn(way))
+    }
+    :play_turn(way) => @play_turn(way)
+  }
+}
+
+spec fn is_one_turn_on(past: [Page], page: Page, new_past: [Page], new_page: Page) -> Bool {
+  (new_past == past and is_same_but_facing(page, new_page))
+    or (new_past.size == past.size + 1
+      and new_past[..past.size] == past
+      and is_put_back(page, new_page, new_past[past.size]))
+}
+
+// Undo puts everything exactly as it was before the turn, except that she faces a cell she scraped.
+spec fn is_put_back(before: Page, after: Page, undone: Page) -> Bool {
+  if after.scrapes_left == before.scrapes_left { return undone == before }
+
+  is_same_but_facing(before, undone)
+    and undone.pilgrim.next(undone.facing) is some(spot)
+    and after.wear.at(spot) > before.wear.at(spot)
+}
+
+fn App.answer(edit self) {
+  claim match @next_hint {
+    :light(way) => guide.wins(@page, way)
+    :take_back(count) => 1 <= count <= @past.size
+    :answer | :play_turn(_) => false
+  }
+
+  verdict = hints.verdict(@puzzle, @page)
+  @lit = none
+  if verdict is :way(way) {
+    (@news, @next_hint) = (news.way_found, :light(way))
+  } else {
+    count = hints.moves_to_take_back(@puzzle, @past)
+    (@news, @next_hint) = (news.no_way(verdict is :lost, count), :take_back(count))
+  }
+}
+
+// Whether the goal is beside her, and facing it and pressing x would get her caught. A way may
+// dodge a beast first, or between two layers.
+fn App.would_be_caught(self, goal: hints.Goal) -> Bool {
+  :scrape(spot, age) = goal else return false
+  towards =
+    Direction.all.first_where(direction => @page.pilgrim.next(direction) == spot) else return false
+
+  var trial = App { ..self, past: [], view: :against_light(age) }
+  trial.play(:face(towards))
+  trial.delve()
+  trial.page.outcome is :caught
+}
+
+// Facing takes no time, so it goes with the move after it.
+fn App.play_turn(edit self, way: [Move]) {
+  claim is_one_turn_on(old @past, old @page, @past, @page)
+
+  last = way.find_where(move => move is not :face(_)) else panic("a way ends with a step")
+  (before, moves_before) = (@page, @past.size)
+  for facing in way[..last] { @play(facing) }
+
+  @play(way[last])
+
+  // Undo takes the facing back too, unless it was towards a cell that she scraped.
+  if way[last] is not :scrape { @past[moves_before] = before }
+
+  if @page.outcome is :walking {
+    rest = copy way[last + 1..]
+    (@lit, @next_hint) = (hints.next_goal(@page, rest).spot(), :play_turn(rest))
+  }
+}
