@@ -30,6 +30,7 @@ pub type App {
   pub readonly news: Text,
   pub readonly view: MapView = :surface,
   pub readonly mode: Mode = :playing,
+  // Only app/hinting.stet changes these two.
   next_hint: NextHint = :answer,
   pub readonly lit: Spot? = none,
 }
@@ -55,15 +56,9 @@ pub fn App.play(edit self, move: Move) {
 
   before = @page
   report = @page.play(move)
-
-  // On a page that's over the news stays, unless it's a hint's promise about the next p.
-  if report != :refused(:page_over) or @next_hint is not :answer {
-    @news = news.after_move(before, report, @page)
-  }
-
+  @reset_hint(if report is :scraped { :scrape } else { :other_move })
+  if report != :refused(:page_over) { @news = news.after_move(before, report, @page) }
   if report.takes_time() { @past.push(before) }
-  if report is :scraped or @page.outcome is not :walking { @lit = none }
-  @next_hint = :answer
 }
 
 spec fn is_same_but_facing(before: Page, after: Page) -> Bool {
@@ -82,7 +77,7 @@ pub fn App.undo(edit self) {
     @past + [@page] == old @past
   }
 
-  (@next_hint, @lit) = (:answer, none)
+  @reset_hint(:undo)
   if @past.pop() is some(before) {
     (@page, @news) = (before, "She takes a move back.")
   } else {
@@ -96,8 +91,8 @@ pub fn App.restart(edit self) {
   claim @past == if @page == old @page { old @past } else { old @past + [old @page] }
 
   if @page != @puzzle.page { @past.push(replace(edit @page, @puzzle.page)) }
+  @reset_hint(:restart)
   @news = chapter(@number).opening
-  (@next_hint, @lit) = (:answer, none)
 }
 
 // Asking for the view that's already up lays the page down again.

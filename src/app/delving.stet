@@ -35,7 +35,8 @@ pub fn App.delve(edit self) {
 
   held = if @view is :against_light(age) { age } else { none }
   planned = delve.plan(@page, held) catch refusal {
-    (@news, @next_hint) = (news.of_refused_delve(@page, refusal), :answer)
+    @reset_hint(:other_move)
+    @news = news.of_refused_delve(@page, refusal)
     return
   }
 

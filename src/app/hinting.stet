@@ -4,7 +4,26 @@ part of app
 // What the next p does. A way holds the moves that are still to play.
 type NextHint = answer | take_back(Size) | light(List<Move>) | play_turn(List<Move>)
 
-// Tells more each time, until one of her own moves, an undo or a restart begins it again.
+// What begins the count of p's again. A scrape or an x that's refused is an `other_move`.
+table Reset    | keeps_light: Bool {
+  scrape       | false
+  other_move   | true
+  undo         | false
+  restart      | false
+  first_answer | false
+}
+
+// Begins the count again. The page's end puts the light out too, so a move calls this after it has
+// changed the page, and before it gives its own news.
+fn App.reset_hint(edit self, cause: Reset) {
+  // The news may say what another p would do, which no longer holds.
+  if @next_hint is not :answer { @news = news.of_outcome(@page) }
+
+  @next_hint = :answer
+  if not cause.keeps_light or @page.outcome is not :walking { @lit = none }
+}
+
+// Tells more each time, until the count begins again.
 pub fn App.hint(edit self) {
   claim self
     == App { ..old self, page: @page, past: @past, news: @news, next_hint: @next_hint, lit: @lit }
@@ -61,7 +80,7 @@ fn App.answer(edit self) {
   }
 
   verdict = hints.verdict(@puzzle, @page)
-  @lit = none
+  @reset_hint(:first_answer)
   if verdict is :way(way) {
     (@news, @next_hint) = (news.way_found, :light(way))
   } else {
