@@ -1,8 +1,8 @@
 // Works out how to play a page, given the cells to scrape: where to walk between scrapes, and how
 // to get past the beasts.
 //
-// This search is for making a page, and ways.stet's is for hints. That one has to choose the
-// scrapes too, and is too slow to run on every draft. This one decides which drafts are kept, so
+// This search is for making a page, and ways.stet's is for hints. That one chooses its own
+// scrapes, and this one has to follow the route's. It also decides which drafts are kept, so
 // changing it changes the pages that a seed gives.
 import ./grid { Direction, Spot }
 import ./page { Beast, Move, Page }
