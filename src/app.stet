@@ -4,11 +4,11 @@ part app/delving, app/hinting
 import ./book { Puzzle }
 import ./chapters { PageNumber, chapter, page_count }
 import ./delve
-import ./grid { Direction, Spot }
+import ./grid { Spot }
 import ./guide
 import ./hints
 import ./news
-import ./page { Move, Page }
+import ./page { Move, Page, Report }
 import ./parchment { Age }
 import ./rules
 
@@ -25,7 +25,9 @@ pub type App {
   pub readonly number: PageNumber,
   puzzle: Puzzle,
   pub readonly page: Page,
-  // The page before each move that took a turn, oldest first. A whole delve is one move.
+  // What each u brings back, oldest first: the page before each step, scrape, wait or whole x, and
+  // before each restart that changed it. For a turn that p played, it's the page before that p, but
+  // with her facing the cell if she scraped one.
   past: List<Page> = [],
   pub readonly news: Text,
   pub readonly view: MapView = :surface,
@@ -56,9 +58,15 @@ pub fn App.play(edit self, move: Move) {
 
   before = @page
   report = @page.play(move)
+  @end_move(report, news.after_move(before, report, @page), undo_to: before)
+}
+
+// Takes note of a move that has just been made on the page. An x or a p may have made several,
+// which count as one: `report` and `text` are the last one's, and one u goes back to `undo_to`.
+fn App.end_move(edit self, report: Report, take text: Text, take undo_to: Page) {
+  if report.takes_time() { @past.push(undo_to) }
   @reset_hint(if report is :scraped { :scrape } else { :other_move })
-  if report != :refused(:page_over) { @news = news.after_move(before, report, @page) }
-  if report.takes_time() { @past.push(before) }
+  if report != :refused(:page_over) { @news = text }  // On a page that's over, the news stays.
 }
 
 spec fn is_same_but_facing(before: Page, after: Page) -> Bool {

@@ -1,3 +1,4 @@
+import ./grid { Direction }
 import ./testing/game { sitting_at }
 import ./testing/model { is_faint }
 import ./testing/random_pages { jumble, lair, stood_on }

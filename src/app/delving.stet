@@ -16,7 +16,7 @@ pub fn App.delve(edit self) {
     @page.wear.at(spot) == (old @page).wear.at(spot) + if target == spot { spent } else { 0 }
   }
 
-  claim @page == after_scrapes(old @page, (old @page).scrapes_left - @page.scrapes_left)
+  claim @page == delve.after_scrapes(old @page, (old @page).scrapes_left - @page.scrapes_left)
   claim self
     == App { ..old self, page: @page, past: @past, news: @news, next_hint: :answer, lit: @lit }
 
@@ -40,32 +40,7 @@ pub fn App.delve(edit self) {
     return
   }
 
-  moves_before = @past.size
-  while planned.goes_on(@page) {
-    invariant @page == after_scrapes(old @page, (old @page).scrapes_left - @page.scrapes_left)
-    invariant @page.wear.at(planned.spot) <= Int(planned.age)
-    invariant @page.outcome is :walking | :caught
-    invariant if @page.scrapes_left == (old @page).scrapes_left {
-      self == old self
-    } else {
-      @next_hint == :answer
-        and @past.size > moves_before
-        and @past[..moves_before + 1] == old @past + [old @page]
-    }
-
-    @play(:scrape)
-  }
-
-  @past.truncate(moves_before + 1)  // One u takes back every layer.
-}
-
-// The page after this many presses of Space.
-spec fn after_scrapes(page: Page, count: Int) -> Page {
-  decreases count
-
-  if count <= 0 { return page }
-
-  var scraped = after_scrapes(page, count - 1)
-  _ = scraped.play(:scrape)
-  scraped
+  before = @page
+  before_last = planned.carry_out(edit @page)
+  @end_move(:scraped, news.after_move(before_last, :scraped, @page), undo_to: before)
 }

@@ -47,11 +47,7 @@ pub fn App.hint(edit self) {
   match copy @next_hint {
     :answer => @answer()
     :take_back(count) => for _ in 0..count { @undo() }
-    :light(way) => {
-      goal = hints.next_goal(@page, way)
-      @news = news.of_goal(@page, goal, @would_be_caught(goal))
-      (@lit, @next_hint) = (goal.spot(), :play_turn(way))
-    }
+    :light(way) => @light(way)
     :play_turn(way) => @play_turn(way)
   }
 }
@@ -89,17 +85,12 @@ fn App.answer(edit self) {
   }
 }
 
-// Whether the goal is beside her, and facing it and pressing x would get her caught. A way may
-// dodge a beast first, or between two layers.
-fn App.would_be_caught(self, goal: hints.Goal) -> Bool {
-  :scrape(spot, age) = goal else return false
-  towards =
-    Direction.all.first_where(direction => @page.pilgrim.next(direction) == spot) else return false
-
-  var trial = App { ..self, past: [], view: :against_light(age) }
-  trial.play(:face(towards))
-  trial.delve()
-  trial.page.outcome is :caught
+// A way may dodge a beast first, or between two layers, so the light alone can be bad advice.
+fn App.light(edit self, way: [Move]) {
+  goal = hints.next_goal(@page, way)
+  needs_warning = goal is :scrape(spot, age) and delve.would_be_caught(@page, spot, age)
+  @news = news.of_goal(@page, goal, needs_warning)
+  (@lit, @next_hint) = (goal.spot(), :play_turn(way))
 }
 
 // Facing takes no time, so it goes with the move after it.
@@ -107,13 +98,15 @@ fn App.play_turn(edit self, way: [Move]) {
   claim is_one_turn_on(old @past, old @page, @past, @page)
 
   last = way.find_where(move => move is not :face(_)) else panic("a way ends with a step")
-  (before, moves_before) = (@page, @past.size)
-  for facing in way[..last] { @play(facing) }
+  before = @page
+  for facing in way[..last] { _ = @page.play(facing) }
 
-  @play(way[last])
+  faced = @page
+  report = @page.play(way[last])
 
   // Undo takes the facing back too, unless it was towards a cell that she scraped.
-  if way[last] is not :scrape { @past[moves_before] = before }
+  undo_to = if report is :scraped { faced } else { before }
+  @end_move(report, news.after_move(faced, report, @page), undo_to)
 
   if @page.outcome is :walking {
     rest = copy way[last + 1..]
