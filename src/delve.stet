@@ -30,6 +30,7 @@ pub fn plan(page: Page, held: Age?) -> Delve {
 pub fn Delve.carry_out(self, edit page: Page) -> Page {
   var before_last = copy page
   while @goes_on(page) {
+    // This is why an x leaves the page just as that many presses of Space would.
     invariant page == after_scrapes(old page, (old page).scrapes_left - page.scrapes_left)
 
     before_last = page
