@@ -1,173 +1,151 @@
 # The Scraped Map
 
-A puzzle for the terminal. A small inked pilgrim is stranded on a parchment that holds four maps,
-one over another. Study the traces that show through, scrape down to an older road, river or door,
-and lead her to the shrine before her scrapes run out. Scrape a cell too often and you wear a hole
-in the page. Uncover a beast and it wakes. A book has seven pages, and is new each time.
+The Scraped Map is a puzzle for the terminal. A small inked pilgrim is stranded on a parchment that
+holds four maps, one over another. You study the traces that show through, scrape down to an older
+road, river or door, and lead her to the shrine with the few scrapes that she has. A book has seven
+pages, and is new each time unless you give its seed, which is shown at the top right.
 
-## Running it
+## A first few moves
+
+You need a terminal of at least 80 by 24. Build the game, and open page 4 of the book with seed 21:
 
     stet build
-    tmp/main                      # a new book
-    tmp/main --seed 21 --page 4   # a page of the book whose seed is shown at the top right
+    tmp/main --seed 21 --page 4
 
-It needs a terminal of at least 80 by 24. With 256 colors or more, each age has paper of its own
-tint, and on any terminal t marks the ages with letters. Nothing is saved, so quitting or Ctrl-C
-prints the options that bring you back to the page that's still to be won, as in
-`To come back: --seed 21 --page 4`.
+The pilgrim is the `@` at the lower left, and the shrine is the `†` on the right. Press `d`, `d` and
+`s`. She now faces a crag with the trace of a door in it, `/∩`, and that corner of the map shows:
+
+    . . . ↓~/\▒▒∩2. .
+    . . . .╚.═▒▒▒▒. .
+    . . . . . /\. . .
+    /\. . @▾. ↓~/\. ≈
+    /\. . /∩. ↓≈/\/\≈
+
+Press Space. The crag becomes `∩2`, her scrapes go from 18 to 17, and the news below the map says
+`She uncovers the Kings' door.` Press `s`, and she comes out at the other `∩2`, with the news
+`She steps through the door, and out of its twin.`
+
+Press `q` and then `y` to quit. Nothing is saved, so the game prints the options that bring you back
+to the page that's still to be won: `To come back: --seed 21 --page 4`. Run `tmp/main` with no
+options to begin a new book.
+
+## How to play
 
 | Key | What it does |
 |-|-|
-| Arrows, WASD or HJKL | Walk, or face what's in her way. With Shift, turn without walking |
+| Arrows, WASD or HJKL | Walk, or face what's in her way. With Shift, face without walking |
 | Space | Scrape one layer off the cell that she faces |
 | 1, 2, 3 or Tab | Hold an older map to the light. 0 or Esc lays the page down |
 | x | Scrape the cell that she faces down to the map that's held to the light |
 | t | Mark each cell's age: k for the Kings', m the Monks', g the Giants', a blank the Surveyors' |
 | . | Wait a turn |
-| u or Backspace, r | Take a move back, start the page again |
+| u or Backspace | Take a move back |
+| r | Start the page again |
 | p | Ask for a hint, which tells more each time |
 | v | Watch the route that the page was drawn around |
 | Enter | Turn a page that's won |
 | ? | Show the rules |
 | q | Quit. If there's a move to take back and the page isn't won, it asks first, and y quits |
 
-## Scraping down to a map
+**The maps.** The Surveyors' map is on top, and under it are the Kings', the Monks' and the Giants'.
+All four have the shrine in the same place. With 256 colors or more, each age has paper of its own
+tint, and on any terminal t marks the ages with letters. Ink always shows through one layer, and
+only heavy ink shows through more. A sleeping beast shows wherever its ground does.
 
-Hold an older map to the light, and x scrapes the cell ahead down to it, even if its ground there is
-impassable or too faint to read. It never wears a hole. Each layer costs one scrape and takes one
-turn, so the beasts move meanwhile. The map stays up, and one u takes back the whole x.
+**Scraping.** She can't cross lakes, forests, crags or walls, but there may be better ground beneath
+them. Each scrape takes one layer off one cell. Scraping the last layer leaves a hole, which loses
+the page. She has enough scrapes for the page's route and some to spare, from six on the first page
+down to one on the last. With none left she can still walk.
 
-x is refused, at no cost, if no older map is held up, if Space would be refused, if that map is
-already exposed there or gone, or if she has too few scrapes to reach it. It stops short if a beast
-wakes on the cell, springs onto it or catches her, or if a river carries her away from it. She then
-pays only for the layers that came off, and the news is the last one's. For hints, an x is one move,
-and counts as a scrape.
+**Turns.** A step, a scrape or a wait takes a turn, and facing, studying or a refused move takes
+none. In a turn she acts, then a river carries her, and then the beasts move.
 
-## Hints
+**Rivers.** An exposed river carries her until the next cell isn't exposed river of the same age, so
+a covered stretch is a dam. She stays in the water there, and can scrape or step out. She can't step
+into a river against its flow.
 
-Hints are free. The first p says one of three things:
-- `The shrine can still be reached.` It found a way from where she stands, over ground that's
-  exposed or shown by the traces. A second p lights the next cell to scrape, or the shrine if
-  there's none, and each further p plays one turn of the way.
+**Doors.** A door takes her to its twin, which has the same number and age, if both are exposed.
+Otherwise it's ordinary ground. A door whose twin was drawn over or scraped away never opens.
+
+**Beasts.** A covered beast sleeps, and uncovering it wakes it. It then crouches for one turn, shown
+by `!`, and in the next springs one cell towards her. It keeps to the exposed meadows, orchards and
+roads of its own age, so she's safe from it anywhere else. She can't walk into a beast that's awake
+or scrape the cell under it, and being caught loses the page.
+
+**Going back.** Undo has no limit within a page, and also takes back a loss, a win or a restart.
+Neither undo nor watching the route costs anything.
+
+**Scraping down to a map.** While an older map is held to the light, x scrapes the cell ahead down
+to it, even if the ground there is impassable or too faint to read. Each layer costs a scrape and
+takes a turn, so a beast or a river can stop her partway. The map stays up, x never wears a hole,
+and one u takes back the whole x.
+
+**Hints.** Hints are free, and the first p says one of three things:
+- `The shrine can still be reached.` It has found a way, over ground that's exposed or shown by the
+  traces. A second p lights the next cell to scrape and names the ground to scrape it down to, or
+  lights the shrine if there's none. Each further p plays one turn.
 - `This page can't be won from here.` That's certain, even by ink that's too faint to read.
 - `No way is known from here.` It could show neither.
 
 The last two say how many moves to take back, and a second p takes them back. Any move, undo or
-restart of your own begins the count again. So from anywhere, p alone wins the page.
+restart of your own begins the count of p's again. From anywhere, p alone wins the page.
 
-The light says what to scrape, not when or from which side. If the second p lights a cell beside
-her, and scraping straight down to its map right now would get her caught, the news warns of that,
-and further p's show how it's done. It warns only of this catch: not of one from another side or in
-a later turn, nor of a scrape that would leave her no way.
+## Limits
 
-On v's route, the way is the rest of that route. Elsewhere a search tries the cheapest ways first.
-It gives up after 10,000 positions, and each time that it measures the distances over a newly
-scraped page counts as 60 of those. The limit is on work and not time, so the same keys bring the
-same hints.
+- The search for a way gives up after a fixed amount of work, so p can say that no way is known when
+  there is one. In the random play of slow/hints.stet, 2% of first hints knew of no way.
+- A hint may take back far more moves than it needs to, and there's no redo.
+- The light says what to scrape, but not when or from which side. It warns if scraping straight down
+  right now would get her caught, but not of a later catch, or of a scrape that leaves her no way.
+- Very rarely, the light names ground that's too faint to read.
+- When x stops short, the news tells of its last layer and doesn't say that it stopped.
+- u doesn't relight a cell whose light a scrape or an x put out.
+- After u takes back the restart of a lost page, the news doesn't say that the page is lost.
+- While the terminal is smaller than 80 by 24, the game waits, and q quits without asking.
+- Keys slow down a little as moves pile up, to about 8 ms each after 25,000 on one page.
 
-slow/hints.stet draws 16,800 sittings from 400 books. Each follows the route for a while, and then
-makes up to 12 random moves, a quarter of them scrapes. Of the 16,620 that hadn't won by then, 75.6%
-could still reach the shrine, 22.4% couldn't win, and for 2.0% no way was known. The slowest hint
-took 0.3 s, even after 5,000 more steps in those last ones.
+## What's proved, and what's only tested
 
-## How far it can be trusted
-
-**Proved,** for every page and every move. The proofs cover the game's rules and what it works out.
-They stop short of the keys and the screen, so what each key does, what's drawn, and the words and
-numbers in a message are only tested. It also isn't proved that the game never crashes.
-
-Moves:
-- A scrape takes exactly one layer off the cell ahead and costs exactly one. No other move wears
-  the page or spends the allowance. While the page is in play, a scrape is refused only at the
-  page's edge, at a beast that's awake, or when she has none left.
-- A step takes her one cell that way. While the page is in play, it's refused only at the edge, at
-  ground that she can't cross, against a river's flow or at a beast that's awake. A door takes her
-  to its twin exactly when both ends are exposed, on the same map.
-- An exposed river carries her until the next cell isn't exposed river of its age, if the river
-  has an end. That every river in a book has one is only tested.
-- She never stands in a lake, a forest, a crag, a wall or a hole.
-- In a turn she acts, then a river carries her, and then the beasts move. Facing another way takes
-  no turn, and nor does a refused move.
-- A covered beast stays put. An exposed one crouches, and in its next turn springs one cell closer
-  to her if it can, the longer way first, and only onto free, exposed, dry land of its own age.
-  She's caught exactly when a beast is awake on her cell.
-- A page is spoiled exactly when it has a hole. A step onto the shrine wins it, and nothing else
-  does.
-- Undo brings back the page exactly as it was before her last step, scrape, wait or x, or before a
-  restart that changed it.
-
-Scraping down with x:
-- x never wears a hole. It wears only the cell that she faced, and leaves the page just as that many
-  scrapes would. The map stays up.
-- It goes down to the map that's held up and no further. It stops short only if she's caught, a
-  beast is awake on the cell or she no longer faces it.
-- It scrapes exactly when a map is held up, a scrape wouldn't be refused, that map is under the cell
-  and she has the scrapes to reach it. One undo then brings back the page as it was before the x.
-  A refused x leaves the page and the undo history alone.
-
-Looking, and turning the page:
-- What can be read of a covered cell is what's really there. That's the next layer down and any
-  heavy ink below it, with any beast asleep on them.
-- With the ages marked, each cell but hers, a hole or an awake beast's gets the mark of the map
-  that's exposed there.
-- Holding a map to the light, marking the ages, and the question about quitting leave the page and
-  the undo history alone. That the help and the replay do so too is only tested.
+The compiler proves these for every page and every move:
+- Steps, scrapes, doors, rivers and beasts behave as described above. A hole or a catch loses the
+  page, and only a step onto the shrine wins it. A river carries her as far as it's exposed if it
+  has an end, and that every river has one is only tested.
+- Undo brings back the page exactly, except that she faces the cell after a scrape that p played.
+- x never wears a hole, and leaves the page as that many scrapes would. It stops short only for a
+  beast or a river, and a refused x changes neither the page nor what undo brings back.
+- What can be read of a covered cell is really there, and the mark for a cell's age is the true one.
+- Studying, marking the ages, asking to quit, and a hint's answer or light leave the page alone.
+- When a hint finds that a page can't be won, no moves win it.
 - A page turns only once it's won, and then to the next page of the same book.
-- The page to come back to is the one in play, or the next if that's won. There's none only when
-  page 7 is won.
 
-Hints:
-- When a hint finds that a page can't be won, no moves win it. It always finds so after a hole or a
-  catch.
-- Going back as many moves as a hint works out leads to where it finds a way, or to the page's
-  start. With one fewer it finds none. That needn't be the fewest moves that would do. It's only
-  tested that p takes back that many, and that it always finds a way at the start.
-- A hint's answer or light leaves the page and the undo history alone. Its taking back brings back
-  an earlier page exactly. A turn that it plays is at most one move to take back. Undoing that
-  brings back the page exactly as it was before the p, except that after a scrape she faces the
-  scraped cell.
-- p never changes the view, and does nothing on a page that's won.
+The game checks two things as it runs, and throws away whatever fails. Each new page has to be won
+by its route, and by no moves that spend fewer scrapes than the page is meant to take. Each way that
+a hint finds has to win, with every move leaving her on ground that could be read.
 
-**Checked each time a page is made,** and the page is thrown away if it fails:
-- Its route is played through, beasts and all, and has to win within the allowance.
-- It can't be won without scraping, or with more scrapes left than that page is meant to spare.
-  It's proved that if a page passes this check, no list of moves does so. That the route spends
-  exactly the rest, and so is a cheapest way, is only tested.
+The rest is only tested. That includes what each key does, all that's drawn, and the words and
+numbers in the news. It also includes that the route's ground shows from the start, that a hint's
+way is cheap and its warning is right, and that p alone wins. It isn't proved that the game never
+crashes.
 
-**Checked each time a hint finds a way,** which is thrown away if it fails: it's played through, and
-has to win, with each move leaving her on ground that could be read when p was pressed.
-
-**Only tested:**
-- What's drawn. The tests read the marks of every cell off the screen in all five views, with the
-  surface's colors and the margin, and compare them with the parchment. They do so on random pages
-  and on each page of one book. Others show that only twin doors share both a number and an age, as
-  the help says. One page's age marks are also read from the program's output, with no color, 256
-  colors and full color.
-- That all of the route's ground shows from the start, that all four maps have the shrine in one
-  place, and that a good page is found quickly.
-- When q asks, and that the options printed on quitting are read back as that seed and page.
-- That p alone wins from anywhere, that its turns are her ordinary moves, which cell it lights, and
-  when the count begins again.
-- That the light warns exactly when scraping straight down would get her caught. On small random
-  pages full of beasts, each light is compared with doing what it says.
-- That a hint says that the page can't be won whenever the scrapes are too few, and that its way is
-  as cheap as can be. On small random pages, its answers are compared with playing in every way.
-- Which refusal x gives, that its news is its last layer's, and that it puts out a lit cell unless
-  it's refused. On random pages, x is compared with counting presses of Space.
-- That the news says a beast wakes exactly when a scrape uncovered a sleeper and the page is still
-  in play. On random pages, it's compared with where the beasts were.
-- The rest of the news, the help, and that each key makes its own move and no other. test/run.stet
-  plays a whole book in the built program, and times a hint and an x after 5,000 moves.
+`stet prove --list-claims` lists the claims, and `stet test --scripts` runs the tests. NOTES.md has
+the rules that must always hold, and the finer ones that this page leaves out.
 
 ## Where things are
 
-| In src/ | |
+| In src/ | What's there |
 |-|-|
 | grid, parchment, page, traces | The rules |
-| delve | When x may scrape down to a map, and when it stops |
-| rules | A turn and a delve, stated again for the claims that judge page and app |
+| delve | Scraping down to a map with x |
+| rules | A turn and an x, stated again for the claims that judge page and app |
 | tolls, proofs/tolls | The check that a page can't be won cheaply, and its proof |
-| landscape, route, shortcuts, guide | Draw four maps, lay a route, close cheaper ways, and find the moves |
+| landscape, route, shortcuts, guide | Drawing four maps, laying a route, closing cheaper paths, and finding the route's moves |
 | chapters, book | What each page asks, and making it |
-| bearings, ways, hints | How far the shrine seems, the search for a way, and what a hint says |
-| app, news, ink, screen, view, main | The sitting, its words, its look and its keys |
+| bearings, ways, hints | How far the shrine seems, the search for a way, and what a hint finds |
+| app, app/delving, app/hinting | The sitting and its undo, and what x and p do to it |
+| news, ink, screen, view, main | The words, the look of a cell, the layout, the keys, and the terminal |
+| NAME.tests | The tests of the module NAME |
+| playing/ | Tests that press keys and read the screen, with a file for each subject |
+| testing/ | What tests share: sketched pages, random pages, the slow model, and a game to press keys in |
+
+Outside src/, test/run.stet plays a whole book in the built program, slow/hints.stet measures the
+hints, and proofs/found/ has what the prover saved from a long search.

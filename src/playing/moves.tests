@@ -30,8 +30,23 @@ test "a river carries her, and she can't step back against it" {
   expect refused.cell(4, 16) == "@▸" and refused.news() == "The current is against her."
 }
 
-test "a door takes her to its twin" {
-  game = sample_page("dds_s")
+// This is the example in README.md.
+test "she uncovers a door, and it takes her to its twin" {
+  var game = sample_page("dds")
+  corner = [
+    `. . . ↓~/\▒▒∩2. .`,
+    `. . . .╚.═▒▒▒▒. .`,
+    `. . . . . /\. . .`,
+    `/\. . @▾. ↓~/\. ≈`,
+    `/\. . /∩. ↓≈/\/\≈`,
+  ]
+  for i, row in corner { expect game.line(13 + i).starts_with(row) }
+
+  game.press("_")
+  expect game.cell(3, 15) == "∩2" and game.shows("Scrapes left: 17")
+  expect game.news() == "She uncovers the Kings' door."
+
+  game.press("s")
   expect game.page().pilgrim == at(6, 11)
   expect game.news() == "She steps through the door, and out of its twin."
 }
