@@ -47,6 +47,7 @@
 - x is refused for the first of these: no older map is held to the light, Space would be refused,
   that map is already exposed there or gone, or she has too few scrapes to reach it. On a page
   that's over, it does what Space does.
+- A restart is a move to take back if it changed anything, even just her facing.
 
 ### The views
 - An age mark replaces a cell's second character. The pilgrim, awake beasts and holes are drawn as

@@ -107,9 +107,10 @@ restart of your own begins the count of p's again. From anywhere, p alone wins t
 ## What's proved, and what's only tested
 
 The compiler proves these for every page and every move:
-- Steps, scrapes, doors, rivers and beasts behave as described above. A hole or a catch loses the
-  page, and only a step onto the shrine wins it. A river carries her as far as it's exposed if it
-  has an end, and that every river has one is only tested.
+- A scrape takes exactly one layer and costs one, and she never stands on ground that she can't
+  cross. A hole or a catch loses the page, and only a step onto the shrine wins it.
+- Doors and rivers take her, and beasts spring, just where the rules above say. A river sets her
+  down there if it has an end, and that every river has one is only tested.
 - Undo brings back the page exactly, except that she faces the cell after a scrape that p played.
 - x never wears a hole, and leaves the page as that many scrapes would. It stops short only for a
   beast or a river, and a refused x changes neither the page nor what undo brings back.
