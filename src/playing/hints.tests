@@ -1,8 +1,8 @@
 // What each press of p does. undo.tests has taking its turns back.
-import /src/testing/sketch { at, sketch }
 import /src/testing/game {
   Game, bare_page, book_page, no_move, sample_page, to_the_lion, to_the_shrine,
 }
+import /src/testing/sketch { at, sketch }
 
 const reachable = "The shrine can still be reached.\nAnother p lights the next cell to head for."
 const to_the_door = "Scrape the lit cell down to the Kings' door."

@@ -43,6 +43,7 @@ test "while the screen is too small, nothing happens but quitting" (
   rows: u8,
   choices: List<u8>,
 ) {
+  set_time_limit(120s)  // Each case runs the view for every key.
   var game = lakeside()
   var keys = game.live_keys().filter(event => event is not :key(:char('q'), _))
   keys.push(:key(:char('y'), :plain))
